@@ -1,0 +1,67 @@
+// Finds tools on a search path, which is the text of a PATH variable, the way a shell does.
+import io
+import system { any_path }
+import unix { FileInfo }
+
+// The search path that this program was started with, or the C library's if there's none.
+pub fn current() -> Text { "{Env.get("PATH") else "/bin:/usr/bin"}" }
+
+// An empty entry stands for the working folder.
+fn folders(search_path: Str) -> List<Text> {
+  search_path.split(':').map(entry => if entry.is_empty() { "." } else { "{entry}" })
+}
+
+// The files that a call of `name` could mean, in the order that they're tried.
+pub fn candidates(search_path: Str, name: Str) -> List<Text> {
+  folders(search_path).map(folder => "{folder.trim_suffix("/")}/{name}")
+}
+
+// As in a shell, a file that can't be examined is passed over, whatever the reason.
+pub fn is_runnable(file: Str) -> Bool {
+  path = any_path(file)
+  stat = io.stat(path) catch _ { return false }
+  stat?.kind == :file and FileInfo.check_access(path, :execute) is :done
+}
+
+// Returns the file that a call of `name` runs. Links aren't resolved, since a tool may look at the
+// path that it was started by.
+pub fn find(search_path: Str, name: Str) -> Text? { first_runnable(candidates(search_path, name)) }
+
+fn first_runnable(files: [Text]) -> Text? {
+  // A file is chosen only if it can be run, and all that come before it can't.
+  claim if result is some(chosen) {
+    is_runnable(chosen) returned true and any at in 0..files.size {
+      files[at] == chosen and every earlier in 0..at { is_runnable(files[earlier]) returned false }
+    }
+  }
+
+  claim if result is none {
+    every at in 0..files.size { is_runnable(files[at]) returned false }
+  }
+
+  for file in files {
+    if is_runnable(file) { return file }
+  }
+
+  none
+}
+
+// Returns the name of every tool on the search path.
+pub fn tool_names(search_path: Str) -> Set<Text> {
+  var names = Set<Text>()
+  for folder in folders(search_path) {
+    for name in names_in(folder) {
+      if not names.has(name) and is_runnable("{folder}/{name}") { names.add(name) }
+    }
+  }
+
+  names
+}
+
+// Search paths often list folders that are gone, or that belong to another user.
+fn names_in(folder: Str) -> List<Text> {
+  io.list_names(any_path(folder)) catch e {
+    if e.reason is not :missing | :not_folder | :denied | :invalid { fail e }
+    []
+  }
+}
