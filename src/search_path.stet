@@ -3,6 +3,12 @@ import io
 import system { any_path }
 import unix { FileInfo }
 
+pub data NotFound { name: Text }
+
+pub NotFound is Shown {
+  fn text(self) -> LogLine { "{@name} isn't on the search path" }
+}
+
 // The search path that this program was started with, or the C library's if there's none.
 pub fn current() -> Text { "{Env.get("PATH") else "/bin:/usr/bin"}" }
 

@@ -1,0 +1,36 @@
+// Fingerprints and compares files a piece at a time, since a tool may be hundreds of megabytes.
+import codec
+import io
+import sha256
+
+// A file's SHA-256, in hex.
+pub type Digest = Text
+
+const piece_bytes = 1 << 16
+
+// Returns the digest of `file`, and passes each piece that went into it to `visit`.
+pub fn digest_with<E>(file: io.File, visit: fn([u8]) fails E | io.Error) -> Digest {
+  var hash = sha256.Sha256.new()
+  file.read_with(piece => {
+    hash.add(piece)
+    visit(piece)
+  })
+
+  codec.hex(hash.digest())
+}
+
+pub fn digest(file: io.File) -> Digest {
+  digest_with(file, _ => {})
+}
+
+pub fn are_equal(first: io.File, second: io.File) -> Bool {
+  size = first.size()
+  if second.size() != size { return false }
+  for at in 0..size by piece_bytes {
+    count = min(piece_bytes, size - at)
+    piece = first.read_exact(at, count) else return false
+    if second.read_exact(at, count) != piece { return false }
+  }
+
+  true
+}
