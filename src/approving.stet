@@ -1,4 +1,6 @@
-// The `approve` command.
+// The `approve` and `check` commands.
+import ./inspection
+import ./quoting { quote }
 import ./inventory { Approvals }
 import ./search_path
 
@@ -11,4 +13,18 @@ pub fn approve(folder: Path, names: [Text]) {
   }
 
   inventory.add(folder, approvals)
+}
+
+// Prints how each approved tool stands today, and returns whether all are as they were approved.
+pub fn check(folder: Path) -> Bool {
+  approved = inventory.load(folder)
+  var all_match = true
+  for name in approved.approvals.keys().sorted() {
+    path = search_path.find(search_path.current(), name)
+    verdict = inspection.inspect(approved, name, path).verdict
+    Console.print("{quote(name)}: {verdict.label}")
+    if verdict != :approved { all_match = false }
+  }
+
+  all_match
 }

@@ -11,15 +11,22 @@ pub data Approval is Json { path: Text, sha256: Digest, approved_at: Moment }
 // The approvals, by the name of their tool.
 pub type Approvals = Map<Text, Approval>
 
+// An inventory as it stood when it was loaded. `folder` is absolute.
+pub data Inventory is Json { folder: Text, approvals: Approvals }
+
 pub data NotApproved { name: Text }
 
 pub NotApproved is Shown {
   fn text(self) -> LogLine { "{@name} isn't in the inventory" }
 }
 
-pub fn load(folder: Path) -> Approvals { decode(io.read(list_path(folder))) }
+pub fn load(folder: Path) -> Inventory {
+  Inventory { approvals: decode(io.read(list_path(folder))), folder: io.real_path(folder) }
+}
 
-pub fn copy_path(folder: Path, digest: Digest) -> Path { "{folder}/copies/{digest}" }
+pub fn Inventory.open_copy(self, digest: Digest) -> io.File {
+  io.open(copy_path(any_path(@folder), digest))
+}
 
 // Saves a copy of the tool at `path`, and returns an approval of it to pass to `add`.
 pub fn save_copy(folder: Path, path: Str) -> Approval {
@@ -52,6 +59,8 @@ pub fn revoke(folder: Path, names: [Text]) {
     approvals.retain((name, _) => not names.has(name))
   })
 }
+
+fn copy_path(folder: Path, digest: Digest) -> Path { "{folder}/copies/{digest}" }
 
 fn list_path(folder: Path) -> Path { "{folder}/approvals.json" }
 

@@ -6,23 +6,25 @@ import ./inventory
 
 // Lists the tools that a script calls, and holds them to an approved inventory.
 type Action =
-  | approve(tools: ToolNames, Inventory)  // save a copy of each tool, and approve it
-  | revoke(tools: ToolNames, Inventory)   // withdraw approvals
+  | approve(tools: ToolNames, InventoryOption)  // save a copy of each tool, and approve it
+  | revoke(tools: ToolNames, InventoryOption)   // withdraw approvals
+  | check(InventoryOption)                      // compare each approved tool with its saved copy
 
 type ToolName = Text where not it.is_empty() and not it.has('/'), "has to be a name, and not a path"
 type ToolNames = List<ToolName> where it.size > 0
 
-data Inventory {
+data InventoryOption {
   inventory: cli.File,  // the inventory's folder
 }
 
 Action is cli.Cli
-Inventory is cli.Cli { inventory as "-i --inventory FOLDER" }
+InventoryOption is cli.Cli { inventory as "-i --inventory FOLDER" }
 
 fn perform(action: Action) -> u8 {
   match action {
     :approve(tools, options) => approving.approve(options.inventory.path(), tools)
     :revoke(tools, options) => inventory.revoke(options.inventory.path(), tools)
+    :check(options) => if not approving.check(options.inventory.path()) { return 1 }
   }
 
   0

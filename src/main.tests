@@ -1,6 +1,8 @@
 // These run the real main on a simulated machine. The scripts in test/ cover what needs real
 // processes.
+import codec
 import file_details
+import sha256
 import system
 import server/scenarios {
   CommandResult, check_all_or_nothing, check_concurrent, main_host, read_file, run_command,
@@ -40,5 +42,41 @@ test "a damaged inventory isn't overwritten" with scenarios {
     write_file("ok/approvals.json", "oops")
     expect run_command("approve -i ok sort").stderr.contains("approvals.json is damaged")
     expect read_file("ok/approvals.json") == "oops"
+  })
+}
+
+test "check tells a changed tool from a damaged copy and from a tool that's gone" with scenarios {
+  with_tools(() => {
+    expect run_command("approve -i ok sort cut wc") == CommandResult {}
+    expect run_command("check -i ok")
+      == CommandResult { stdout: "cut: approved\nsort: approved\nwc: approved\n" }
+
+    write_file("bin/cut", "CUTS")
+    write_file("ok/copies/{codec.hex(sha256.sha256("sorts"))}", "SORTS")
+    expect run_command("check -i ok") == CommandResult {
+      exit_code: 1,
+      stdout: "cut: changed since approval\nsort: its saved copy is missing or damaged\nwc: approved\n",
+    }
+
+    expect run_command("approve -i ok sort cut") == CommandResult {}
+    expect run_command("check -i ok").exit_code == 0
+    expect run_command("revoke -i ok sort cut") == CommandResult {}
+    expect run_command("PATH=elsewhere check -i ok")
+      == CommandResult { exit_code: 1, stdout: "wc: not on the search path\n" }
+  })
+}
+
+test "whatever fails, an approval is saved whole or not at all" with scenarios {
+  with_tools(() => {
+    expect run_command("approve -i ok wc") == CommandResult {}
+    check_all_or_nothing("approve -i ok sort cut", reads: ["check -i ok"])
+  })
+}
+
+test "two changes to an inventory at once are both kept" with scenarios {
+  other = each("approve -i ok sort cut", "revoke -i ok wc")
+  with_tools(() => {
+    expect run_command("approve -i ok wc") == CommandResult {}
+    check_concurrent("approve -i ok sort", other, reads: ["check -i ok"])
   })
 }
