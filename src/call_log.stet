@@ -1,0 +1,102 @@
+// The log of one run. It has a JSON object on each line: the start, then the calls, then the end.
+import io
+import json { Json }
+import ./contents { Digest }
+import ./inventory { Inventory }
+import ./policy { Mode, Verdict }
+
+pub type Record = start(Start) | call(Call) | launch_failure(LaunchFailure) | end(End)
+
+pub Record is Json { tag = :member("record") }
+
+pub data Start is Json {
+  at: Moment,
+  command: List<Text>,
+  search_path: Text,  // the original one, without the stand-ins
+  mode: Mode,
+  inventory: Inventory?,
+}
+
+pub type CallId = Text
+
+// What a call has for its `caller` if the script itself made it.
+pub const script_id = "script"
+
+pub data Call {
+  id: CallId,
+  at: Moment,
+  tool: Text,
+  arguments: List<Text>,
+  path: Text?,  // the real tool, unless it's gone
+  sha256: Digest?,
+  verdict: Verdict,
+  is_allowed: Bool,
+  origin: Origin,
+}
+
+// Who made a call.
+pub data Origin {
+  caller: CallId?,  // from the environment, so none if that was cleared
+  parent_program: Text?,
+  lineage: List<ProcessId>,  // the call's own process, its parent, and so on up to the script
+}
+
+// The system reuses a pid, but not with the same start time.
+pub data ProcessId { pid: Int, start_time: Int }
+
+// The system wouldn't start the tool of an allowed call.
+pub data LaunchFailure { call: CallId, reason: Text }
+
+pub type Ending = exited(code: u8) | killed(signal: u8)
+
+pub data End { at: Moment, ending: Ending }
+
+// A log that has been read. `end` is none if the run is still going, or was killed.
+pub data Run {
+  start: Start,
+  calls: List<Call> = [],
+  launch_failures: Map<CallId, Text> = Map(),
+  end: End? = none,
+  damaged_lines: List<Int> = [],
+}
+
+pub data NotALog { path: Text }
+
+pub NotALog is Shown {
+  fn text(self) -> LogLine { "{@path} doesn't begin with the start of a run" }
+}
+
+// A log is evidence, so this fails if there's already a file at `path`.
+pub fn create(path: Path, start: Start) { io.save_new_private(path, line_of(:start(start))) }
+
+// Writers take turns under a lock, and the record is on the disk when this returns. If one is
+// killed partway, the next starts on a new line.
+pub fn append(path: Path, record: Record) { io.append_lines(path, line_of(record)) }
+
+pub fn read(path: Path) -> Run {
+  var lines = io.reader(path)
+  some(:start(start)) = decode(lines.read_line() else []) else fail NotALog { path: path.display() }
+  var run = Run { start }, number = 1
+  lines.each_line(line => {
+    number += 1
+    match decode(line) {
+      some(:call(call)) => run.calls.push(call)
+      some(:launch_failure(failure)) => run.launch_failures[failure.call] = failure.reason
+      some(:end(end)) => run.end = end
+      some(:start(_)) | none => run.damaged_lines.push(number)
+    }
+  })
+
+  run
+}
+
+fn line_of(record: Record) -> Text { "{encode(record)}\n" }
+
+fn encode(record: Record) -> Text {
+  claim decode(result) == record
+  tested claim not result.has('\n')
+
+  json.encode(record)
+}
+
+fn decode(line: [u8]) -> Record? { json.try_decode<Record>(try line.utf8()) }

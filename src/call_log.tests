@@ -1,0 +1,42 @@
+import sim
+import system { FakeDisk }
+import tasks
+import ./samples
+
+with Fs, Disk, FileInfo, FileControl = FakeDisk.new()
+
+test "any calls are read back as they were written" (calls: List<Call>) {
+  create("log", samples.start())
+  for call in calls { append("log", :call(call)) }
+  expect read("log") == Run { start: samples.start(), calls }
+}
+
+test "an earlier log isn't overwritten, and another file isn't taken for a log" {
+  io.save("log", each("", "notes\n"))
+  expect create("log", samples.start()) fails io.Error { reason: :exists, .. }
+  expect read("log") fails NotALog { .. }
+}
+
+test "a record that was cut short is reported, and spoils no other" {
+  create("log", samples.start())
+  torn = encode(:call(samples.call("sort")))
+  io.open_to_write("log").add(torn.bytes[..each(1..torn.size)])
+  append("log", :call(samples.call("cut")))
+  expect read("log")
+    == Run { start: samples.start(), calls: [samples.call("cut")], damaged_lines: [2] }
+}
+
+test "writers at the same time each leave one record, even on a failing disk" {
+  create("log", samples.start())
+  calls = ["sort", "cut", "wc"].map(tool => samples.call(tool))
+  were_written = simulate(() => tasks.map(calls, call => {
+    append("log", :call(call)) catch _ { return false }
+    true
+  }))
+
+  run = read("log")
+  for at, call in calls {
+    copies = run.calls.count(found => found == call)
+    expect if were_written[at] { copies == 1 } else { copies <= 1 }
+  }
+}
