@@ -3,25 +3,34 @@ import cli
 import io
 import ./approving
 import ./inventory
+import ./launch { CannotRun }
+import ./wrapper
 
 // Lists the tools that a script calls, and holds them to an approved inventory.
 type Action =
+  | run(script: cli.Setting, arguments: cli.Rest, RunOptions)  // run a script, and log its calls
   | approve(tools: ToolNames, InventoryOption)  // save a copy of each tool, and approve it
-  | revoke(tools: ToolNames, InventoryOption)   // withdraw approvals
-  | check(InventoryOption)                      // compare each approved tool with its saved copy
+  | revoke(tools: ToolNames, InventoryOption)  // withdraw approvals
+  | check(InventoryOption)  // compare approved tools with their copies
 
 type ToolName = Text where not it.is_empty() and not it.has('/'), "has to be a name, and not a path"
 type ToolNames = List<ToolName> where it.size > 0
+
+data RunOptions {
+  log: cli.File,  // a new file for the records
+}
 
 data InventoryOption {
   inventory: cli.File,  // the inventory's folder
 }
 
 Action is cli.Cli
+RunOptions is cli.Cli { log as "-l --log FILE" }
 InventoryOption is cli.Cli { inventory as "-i --inventory FOLDER" }
 
 fn perform(action: Action) -> u8 {
   match action {
+    :run(script, arguments, options) => return run(script.text(), arguments.texts(), options)
     :approve(tools, options) => approving.approve(options.inventory.path(), tools)
     :revoke(tools, options) => inventory.revoke(options.inventory.path(), tools)
     :check(options) => if not approving.check(options.inventory.path()) { return 1 }
@@ -30,7 +39,19 @@ fn perform(action: Action) -> u8 {
   0
 }
 
+fn run(script: Str, arguments: [Text], options: RunOptions) -> u8 {
+  wrapper.run(script, arguments, options.log.path())
+}
+
 fn main() -> u8 {
   action = cli.read<Action>("whichtools") catch e { return cli.report(e) }
-  perform(action) catch e { io.report(2, "whichtools: {e}") }
+  perform(action) catch e {
+    code: u8 = match e {
+      CannotRun(failure) => failure.exit_code()
+      // The small codes of `run` are the script's.
+      else => if action is :run(..) { launch.own_failure_code } else { 2 }
+    }
+
+    io.report(code, "whichtools: {e}")
+  }
 }

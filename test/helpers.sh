@@ -29,3 +29,9 @@ expect_text() {
 expect_output() {
   [ "$(cat out)" = "$1" ] || fail "expected the output '$1', but got: $(cat out)"
 }
+
+# Runs a script behind the stand-ins, with its records in the file log.
+record() {
+  rm -f log
+  "$PROGRAM" run --log log "$@"
+}
