@@ -38,6 +38,17 @@ pub fn start_child(program: Launch) -> exec.Child {
   }
 }
 
+// Turns this process into the program, and so only returns if that fails.
+pub fn replace(program: Launch) -> CannotRun {
+  var reason = exec.replace(program.command(), program.options())
+  if reason is :invalid {
+    shell = program.through_shell()
+    reason = exec.replace(shell.command(), shell.options())
+  }
+
+  CannotRun { path: program.path, reason }
+}
+
 // The kernel won't run a script that has no #! line, but shells and execvp hand it to sh.
 fn Launch.through_shell(self) -> Launch {
   Launch { ..self, path: "/bin/sh", name: "/bin/sh", arguments: ["--", @path] + @arguments }

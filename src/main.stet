@@ -3,7 +3,9 @@ import cli
 import io
 import ./approving
 import ./inventory
-import ./launch { CannotRun }
+import ./launch { CannotRun, own_failure_code }
+import ./session
+import ./stand_in
 import ./wrapper
 
 // Lists the tools that a script calls, and holds them to an approved inventory.
@@ -40,18 +42,16 @@ fn perform(action: Action) -> u8 {
 }
 
 fn run(script: Str, arguments: [Text], options: RunOptions) -> u8 {
-  wrapper.run(script, arguments, options.log.path())
+  wrapper.run(script, arguments, options.log.path()) catch e {
+    code = if e is CannotRun(failure) { failure.exit_code() } else { own_failure_code }
+    io.report(code, "whichtools: {e}")
+  }
 }
 
 fn main() -> u8 {
-  action = cli.read<Action>("whichtools") catch e { return cli.report(e) }
-  perform(action) catch e {
-    code: u8 = match e {
-      CannotRun(failure) => failure.exit_code()
-      // The small codes of `run` are the script's.
-      else => if action is :run(..) { launch.own_failure_code } else { 2 }
-    }
+  own = session.own_stand_in() catch e { return io.report(own_failure_code, "whichtools: {e}") }
+  if own is some(link) { return stand_in.run(link) }
 
-    io.report(code, "whichtools: {e}")
-  }
+  action = cli.read<Action>("whichtools") catch e { return cli.report(e) }
+  perform(action) catch e { io.report(2, "whichtools: {e}") }
 }

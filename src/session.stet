@@ -1,0 +1,86 @@
+// A run's temporary folder: the stand-ins, and a file that tells them about the run.
+//
+// The stand-ins are hard links to a copy of this program. So the kernel tells each one its tool's
+// name and its run's folder. With symbolic links, they would have to trust argv[0] and the
+// environment, and a caller can change both.
+import file_details
+import io
+import json { Json }
+import system { any_path }
+import unix { Process }
+import ./inventory { Inventory }
+import ./policy { Mode }
+import ./search_path
+
+pub data Session is Json {
+  search_path: Text,  // the original one, without the stand-ins
+  mode: Mode,
+  inventory: Inventory?,
+  log: Text,  // absolute, since the script may change its folder
+  wrapper_pid: Int,
+}
+
+pub data StandIn { tool: Text, path: Text }
+
+pub data UnusableFolder { path: Text }
+
+pub UnusableFolder is Shown {
+  fn text(self) -> LogLine {
+    "the stand-ins can't be run from {@path}, so set TMPDIR to another folder"
+  }
+}
+
+const links_name = "whichtools-stand-ins"
+
+// Fills the empty `folder`, and returns the entry to put on the script's search path.
+pub fn Session.install(self, folder: Path, tools: Set<Text>) -> Text {
+  io.save("{folder}/session.json", json.encode(self), durable: false)
+  entry: Text = "{io.real_path(folder)}/{links_name}"
+  if entry.has(':') { fail UnusableFolder { path: entry } }
+  links = any_path(entry)
+  io.make_folders(links, durable: false)
+
+  program: Path = "{folder}/program"
+  copy_this_program(program)
+
+  // On a noexec mount, a shell would silently pass over every stand-in.
+  if not search_path.is_runnable(program.display()) { fail UnusableFolder { path: entry } }
+
+  for tool in tools {
+    file_details.make_hard_link(program, "{links}/{tool}") catch io.Error { reason: :invalid, .. } {
+      // The copy has all the links that its file system allows.
+      copy_this_program(program)
+      file_details.make_hard_link(program, "{links}/{tool}")
+    }
+  }
+
+  entry
+}
+
+fn copy_this_program(to: Path) {
+  io.copy_file(any_path(own_path()), to, durable: false)
+  file_details.chmod(to, 0o700)
+}
+
+fn own_path() -> Text {
+  match Process.program_path() {
+    :ok(path) => path
+    :failed(reason) => fail io.error("/proc/self/exe", reason)
+  }
+}
+
+// Returns the stand-in that this process is, or none if it was started as the program itself.
+pub fn own_stand_in() -> StandIn? { stand_in_at(own_path()) }
+
+fn stand_in_at(path: Str) -> StandIn? {
+  (folder, tool) = path.cut_last('/')
+  if folder.ends_with("/{links_name}") { StandIn { tool: try tool, path } } else { none }
+}
+
+expect stand_in_at("/t/whichtools-stand-ins/sort")?.tool == "sort"
+expect stand_in_at("/usr/bin/whichtools") is none
+
+pub fn StandIn.load_session(self) -> Session {
+  folder = any_path(@path.trim_suffix("/{links_name}/{@tool}"))
+  json.decode<Session>(io.read("{folder}/session.json"))
+}

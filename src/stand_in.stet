@@ -1,0 +1,115 @@
+// What this program does when it's called in a tool's place: it finds the real tool, checks it,
+// records the call and then becomes the tool. So the tool keeps the process that its caller
+// started, and signals, streams and exit codes need no passing on.
+import codec
+import io
+import system { any_path }
+import unix { Process }
+import ./call_log { Call, LaunchFailure }
+import ./inspection
+import ./launch { Launch }
+import ./origin
+import ./policy
+import ./search_path
+import ./session { Session, StandIn }
+
+// This only returns, with an exit code, if the tool wasn't run.
+pub fn run(stand_in: StandIn) -> u8 {
+  arguments: List<Text> = Env.args().map(argument => "{argument}")
+  serve(stand_in.load_session(), stand_in, arguments) catch e {
+    io.report(launch.own_failure_code, "whichtools: can't record a call of {stand_in.tool}: {e}")
+  }
+}
+
+fn serve(run: Session, stand_in: StandIn, arguments: [Text]) -> u8 {
+  // What runs is the original search path's choice, with the caller's arguments.
+  claim before launch.replace(program) {
+    program.arguments == arguments and any search_path.find(searched, name) returned found {
+      searched == run.search_path and name == stand_in.tool and found == program.path
+    }
+  }
+
+  // In enforcing mode, that very file has passed its check.
+  claim before launch.replace(program) {
+    run.mode == :recording or any inspection.inspect(approved, name, path) returned found {
+      identical(approved, run.inventory)
+        and name == stand_in.tool
+        and path == program.path
+        and found.verdict == :approved
+    }
+  }
+
+  // The log already says what is about to run.
+  claim before launch.replace(program) {
+    any call_log.append(_, record) returned _ {
+      record is :call(logged)
+        and logged.is_allowed
+        and logged.tool == stand_in.tool
+        and logged.path == program.path
+        and logged.arguments == program.arguments
+    }
+  }
+
+  tool = stand_in.tool
+  real = search_path.find(run.search_path, tool)
+  checked = inspection.inspect(run.inventory, tool, real)
+  call = Call {
+    id: codec.hex(Random.bytes(12)),
+    at: Clock.now(),
+    tool,
+    arguments,
+    path: real,
+    sha256: checked.sha256,
+    verdict: checked.verdict,
+    is_allowed: policy.allows(run.mode, checked.verdict),
+    origin: origin.of_this_process(run.wrapper_pid),
+  }
+
+  log = any_path(run.log)
+  call_log.append(log, :call(call))
+  file = real else return refuse(launch.not_found_code, call)
+  if not call.is_allowed { return refuse(launch.cannot_run_code, call) }
+
+  failure = launch.replace(Launch {
+    path: file,
+    name: name_for_tool(stand_in, file, own_name()),
+    arguments,
+    variables: origin.variables(call.id),
+  })
+
+  call_log.append(log, :launch_failure(LaunchFailure { call: call.id, reason: "{failure.reason}" }))
+  io.report(failure.exit_code(), "whichtools: {failure}")
+}
+
+fn refuse(code: u8, call: Call) -> u8 {
+  io.report(code, "whichtools: refused {call.tool}: {system.unquoted_line(call.verdict.label)}")
+}
+
+fn own_name() -> Text {
+  match Process.program_name() {
+    :ok(name) => name
+    :failed(reason) => fail io.error("/proc/self/cmdline", reason)
+  }
+}
+
+// The tool gets its caller's argv[0], unless that would lead it back to the stand-in.
+fn name_for_tool(stand_in: StandIn, real_path: Str, given_name: Str) -> Text {
+  if given_name == stand_in.path
+      or (given_name == stand_in.tool and looks_itself_up(stand_in.tool)) {
+    real_path
+  } else {
+    given_name
+  }
+}
+
+// These find their own files by looking for argv[0] on the search path. If they found a stand-in,
+// Python would silently leave its virtual environment, and GCC would have no compiler. A name may
+// have a target before it and a version after it.
+fn looks_itself_up(tool: Str) -> Bool {
+  tool.starts_with("python")
+    or tool.starts_with("pypy")
+    or tool.split('-').any(word => word is "gcc" | "g++" | "cc" | "c++" | "cpp" | "gfortran")
+}
+
+expect looks_itself_up(each("python3.11", "cc", "x86_64-linux-gnu-gcc-12"))
+expect not looks_itself_up(each("sort", "ccache"))
