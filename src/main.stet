@@ -4,6 +4,7 @@ import io
 import ./approving
 import ./inventory
 import ./launch { CannotRun, own_failure_code }
+import ./policy { Mode }
 import ./session
 import ./stand_in
 import ./wrapper
@@ -19,15 +20,17 @@ type ToolName = Text where not it.is_empty() and not it.has('/'), "has to be a n
 type ToolNames = List<ToolName> where it.size > 0
 
 data RunOptions {
-  log: cli.File,  // a new file for the records
-}
+  log: cli.File,         // a new file for the records
+  inventory: cli.File?,  // check each tool against this inventory
+  enforce: Bool,         // refuse a tool that's changed or unapproved
+} where not enforce or inventory is not none, "--enforce needs --inventory"
 
 data InventoryOption {
   inventory: cli.File,  // the inventory's folder
 }
 
 Action is cli.Cli
-RunOptions is cli.Cli { log as "-l --log FILE" }
+RunOptions is cli.Cli { log as "-l --log FILE", inventory as "-i --inventory FOLDER" }
 InventoryOption is cli.Cli { inventory as "-i --inventory FOLDER" }
 
 fn perform(action: Action) -> u8 {
@@ -42,7 +45,8 @@ fn perform(action: Action) -> u8 {
 }
 
 fn run(script: Str, arguments: [Text], options: RunOptions) -> u8 {
-  wrapper.run(script, arguments, options.log.path()) catch e {
+  mode: Mode = if options.enforce { :enforcing } else { :recording }
+  wrapper.run(script, arguments, options.log.path(), options.inventory?.path(), mode) catch e {
     code = if e is CannotRun(failure) { failure.exit_code() } else { own_failure_code }
     io.report(code, "whichtools: {e}")
   }

@@ -1,0 +1,56 @@
+#!/bin/sh
+# In enforcing mode, only a tool that equals its saved copy runs.
+set -eu
+. "$(dirname "$0")/helpers.sh"
+
+enforce() { record --enforce -i approved "$@"; }
+
+# The job mustn't get as far as making the file ran.
+expect_refusal() {
+  rm -f ran
+  expect_exit "$1" enforce ./job
+  expect_text err "$2"
+  [ ! -e ran ] || fail "a tool ran in spite of this: $2"
+}
+
+script bin/total ': > ran # v1'
+cp -p bin/total original
+"$PROGRAM" approve -i approved total cat env cp
+script job 'total | cat'
+expect_exit 0 enforce ./job
+[ -e ran ] || fail "an approved tool didn't run"
+
+# This edit keeps the size and the time, and the pipeline hides the refusal from the script.
+script bin/total ': > ran # v2'
+touch -r original bin/total
+expect_refusal 126 'refused total: changed since approval'
+
+expect_exit 0 record -i approved ./job
+[ -e ran ] || fail "a changed tool was refused in recording mode"
+expect_text log '"verdict":"changed"'
+
+mv bin/total edited
+cp original bin/total
+script job 'total; /bin/rm ran; cp edited bin/total; total'
+expect_refusal 126 'changed since approval'
+
+script job 'cp edited bin/cat; cat'
+expect_refusal 126 'refused cat: changed since approval'
+
+script bin/stranger ': > ran'
+script job 'env -i PATH="$PATH" stranger'
+expect_refusal 126 'refused stranger: not approved'
+
+script job 'cp edited bin/newcomer; newcomer'
+expect_refusal 127 'newcomer: not found'
+
+script job '/bin/rm bin/total; total'
+expect_refusal 127 'refused total: not on the search path'
+
+cp original bin/total
+rm approved/copies/*
+script job 'total'
+expect_refusal 126 'its saved copy is missing or damaged'
+
+expect_exit 2 record --enforce ./job
+expect_exit 125 record --enforce -i nowhere ./job
