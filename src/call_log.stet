@@ -49,7 +49,12 @@ pub data LaunchFailure { call: CallId, reason: Text }
 
 pub type Ending = exited(code: u8) | killed(signal: u8)
 
-pub data End { at: Moment, ending: Ending }
+pub data End {
+  at: Moment,
+  ending: Ending,
+  left_running: Size,     // background jobs that outlived the stand-ins
+  new_tools: List<Text>,  // those that appeared during the run, and so had no stand-in
+}
 
 // A log that has been read. `end` is none if the run is still going, or was killed.
 pub data Run {

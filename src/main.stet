@@ -4,7 +4,6 @@ import io
 import ./approving
 import ./inventory
 import ./launch { CannotRun, own_failure_code }
-import ./policy { Mode }
 import ./session
 import ./stand_in
 import ./wrapper
@@ -23,6 +22,7 @@ data RunOptions {
   log: cli.File,         // a new file for the records
   inventory: cli.File?,  // check each tool against this inventory
   enforce: Bool,         // refuse a tool that's changed or unapproved
+  wait: Duration?,       // give up on background jobs this long after the script ends
 } where not enforce or inventory is not none, "--enforce needs --inventory"
 
 data InventoryOption {
@@ -45,8 +45,15 @@ fn perform(action: Action) -> u8 {
 }
 
 fn run(script: Str, arguments: [Text], options: RunOptions) -> u8 {
-  mode: Mode = if options.enforce { :enforcing } else { :recording }
-  wrapper.run(script, arguments, options.log.path(), options.inventory?.path(), mode) catch e {
+  request = wrapper.Request {
+    command: ["{script}"] + arguments,
+    log: options.log.path(),
+    inventory: options.inventory?.path(),
+    mode: if options.enforce { :enforcing } else { :recording },
+    patience: options.wait else forever,
+  }
+
+  wrapper.run(request) catch e {
     code = if e is CannotRun(failure) { failure.exit_code() } else { own_failure_code }
     io.report(code, "whichtools: {e}")
   }

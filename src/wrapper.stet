@@ -1,7 +1,8 @@
 // The `run` command.
 import exec
 import io
-import unix { Process }
+import sockets { Signals }
+import unix { Process, SignalKind }
 import ./call_log { End, Ending, Start }
 import ./inventory
 import ./launch { Launch }
@@ -9,51 +10,62 @@ import ./origin
 import ./policy { Mode }
 import ./search_path
 import ./session { Session }
+import ./supervisor { Outcome }
+
+pub data Request {
+  command: List<Text>,  // the script, and then its arguments
+  log: Path,
+  inventory: Path?,
+  mode: Mode,
+  patience: Duration,  // how long to wait for background jobs once the script has ended
+} where command.size > 0
 
 // Runs the script behind stand-ins, and returns the code to exit with.
-pub fn run(script: Str, arguments: [Text], log: Path, inventory_folder: Path?, mode: Mode) -> u8 {
+pub fn run(request: Request) -> u8 {
   start = Start {
     at: Clock.now(),
-    command: ["{script}"] + arguments,
+    command: request.command,
     search_path: search_path.current(),
-    mode,
-    inventory: if inventory_folder is some(folder) { inventory.load(folder) } else { none },
+    mode: request.mode,
+    inventory: if request.inventory is some(folder) { inventory.load(folder) } else { none },
   }
 
-  io.with_temp_folder(folder => {
-    call_log.create(log, start)
-    child = start_script(start, log, folder) catch e {
-      io.remove(log)  // Nothing ran, and the log would be in the way of another try.
-      fail e
-    }
+  script_ending = sockets.receive_signals(
+    supervisor.watched,
+    signals => io.with_temp_folder(folder => {
+      tools = search_path.tool_names(start.search_path)
+      call_log.create(request.log, start)
+      script = start_script(start, request.log, folder, tools) catch e {
+        io.remove(request.log)  // Nothing ran, and the log would be in the way of another try.
+        fail e
+      }
 
-    ending: Ending = match exec.wait_for_end(child) {
-      :exited(code) => :exited(u8(code))
-      :killed(signal) => :killed(u8(signal))
-      :gone | :timed_out => panic("nothing else waits for the script, and there's no time limit")
-    }
+      Outcome { ending, left_running } = supervisor.wait(script, signals, request.patience)
+      new_tools = search_path.tool_names(start.search_path).difference(tools).keys()
+      call_log.append(request.log, :end(End { at: Clock.now(), ending, left_running, new_tools }))
+      ending
+    }),
+  )
 
-    call_log.append(log, :end(End { at: Clock.now(), ending }))
-    if mode == :enforcing and ending == :exited(0) {
-      code_for_refusals(log)
-    } else {
-      exit_code(ending)
-    }
-  })
+  match script_ending {
+    :exited(0) if request.mode == :enforcing => code_for_refusals(request.log)
+    :exited(code) => code
+    :killed(signal) => end_by_signal(signal)
+  }
 }
 
-fn start_script(start: Start, log: Path, folder: Path) -> exec.Child {
+fn start_script(start: Start, log: Path, folder: Path, tools: Set<Text>) -> exec.Child {
   stand_ins = Session {
     search_path: start.search_path,
     mode: start.mode,
     inventory: start.inventory,
     log: io.real_path(log),
     wrapper_pid: Process.pid(),
-  }.install(folder, search_path.tool_names(start.search_path))
+  }.install(folder, tools)
 
   // A name with no slash is looked up on the new search path, so `sh` in `sh job` is a call too.
   script = start.command[0]
-  launch.start_child(Launch {
+  supervisor.start(Launch {
     path: script,
     name: script,
     arguments: start.command[1..],
@@ -83,9 +95,11 @@ fn code_for_refusals(log: Path) -> u8 {
   )
 }
 
-fn exit_code(ending: Ending) -> u8 {
-  match ending {
-    :exited(code) => code
-    :killed(signal) => 128 + signal
+// After Ctrl-C, a shell's loop only stops if its command died of the signal too.
+fn end_by_signal(number: u8) -> u8 {
+  if SignalKind.of_number(number) is some(signal) and signal is :int | :term | :hup {
+    Signals.exit_with_signal(signal)
   }
+
+  128 + number
 }
