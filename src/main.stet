@@ -2,8 +2,10 @@
 import cli
 import io
 import ./approving
+import ./call_log
 import ./inventory
 import ./launch { CannotRun, own_failure_code }
+import ./report
 import ./session
 import ./stand_in
 import ./wrapper
@@ -11,6 +13,7 @@ import ./wrapper
 // Lists the tools that a script calls, and holds them to an approved inventory.
 type Action =
   | run(script: cli.Setting, arguments: cli.Rest, RunOptions)  // run a script, and log its calls
+  | report(log: cli.File)  // show a run's calls and unused approvals
   | approve(tools: ToolNames, InventoryOption)  // save a copy of each tool, and approve it
   | revoke(tools: ToolNames, InventoryOption)  // withdraw approvals
   | check(InventoryOption)  // compare approved tools with their copies
@@ -36,6 +39,7 @@ InventoryOption is cli.Cli { inventory as "-i --inventory FOLDER" }
 fn perform(action: Action) -> u8 {
   match action {
     :run(script, arguments, options) => return run(script.text(), arguments.texts(), options)
+    :report(log) => return print_report(log.path())
     :approve(tools, options) => approving.approve(options.inventory.path(), tools)
     :revoke(tools, options) => inventory.revoke(options.inventory.path(), tools)
     :check(options) => if not approving.check(options.inventory.path()) { return 1 }
@@ -57,6 +61,12 @@ fn run(script: Str, arguments: [Text], options: RunOptions) -> u8 {
     code = if e is CannotRun(failure) { failure.exit_code() } else { own_failure_code }
     io.report(code, "whichtools: {e}")
   }
+}
+
+fn print_report(log: Path) -> u8 {
+  logged = call_log.read(log)
+  io.with_stdout(write => write(report.render(logged)))
+  if report.is_clean(logged) { 0 } else { 1 }
 }
 
 fn main() -> u8 {
