@@ -1,4 +1,5 @@
-// The `approve` and `check` commands.
+// The `approve`, `approve-run` and `check` commands.
+import ./call_log
 import ./inspection
 import ./quoting { quote }
 import ./inventory { Approvals }
@@ -10,6 +11,31 @@ pub fn approve(folder: Path, names: [Text]) {
   for name in names {
     path = search_path.find(search_path.current(), name) else fail search_path.NotFound { name }
     approvals[name] = inventory.save_copy(folder, path)
+  }
+
+  inventory.add(folder, approvals)
+}
+
+pub data NotAsLogged { name: Text }
+
+pub NotAsLogged is Shown {
+  fn text(self) -> LogLine {
+    "{@name} isn't the same as when it was called, so nothing was approved"
+  }
+}
+
+// Approves all of the tools that ran in a logged run, or none of them. Whoever asks for this has
+// read that run's report, so each tool has to be just as it was then.
+pub fn approve_run(folder: Path, log: Path) {
+  var approvals = Approvals()
+  for call in call_log.read(log).calls {
+    if not call.is_allowed { continue }
+    if not approvals.has(call.tool) {
+      path = call.path else fail search_path.NotFound { name: call.tool }
+      approvals[call.tool] = inventory.save_copy(folder, path)
+    }
+
+    if approvals.get(call.tool)?.sha256 != call.sha256 { fail NotAsLogged { name: call.tool } }
   }
 
   inventory.add(folder, approvals)

@@ -42,6 +42,7 @@ pub fn save_copy(folder: Path, path: Str) -> Approval {
 
 // A tool that's approved again with the same contents keeps the date of its first approval.
 pub fn add(folder: Path, added: Approvals) {
+  io.make_folders(folder)
   update(
     folder,
     approvals => for name, approval in added {

@@ -15,6 +15,7 @@ type Action =
   | run(script: cli.Setting, arguments: cli.Rest, RunOptions)  // run a script, and log its calls
   | report(log: cli.File)  // show a run's calls and unused approvals
   | approve(tools: ToolNames, InventoryOption)  // save a copy of each tool, and approve it
+  | approve_run(log: cli.File, InventoryOption)  // approve the tools that ran in a log
   | revoke(tools: ToolNames, InventoryOption)  // withdraw approvals
   | check(InventoryOption)  // compare approved tools with their copies
 
@@ -41,6 +42,7 @@ fn perform(action: Action) -> u8 {
     :run(script, arguments, options) => return run(script.text(), arguments.texts(), options)
     :report(log) => return print_report(log.path())
     :approve(tools, options) => approving.approve(options.inventory.path(), tools)
+    :approve_run(log, options) => approving.approve_run(options.inventory.path(), log.path())
     :revoke(tools, options) => inventory.revoke(options.inventory.path(), tools)
     :check(options) => if not approving.check(options.inventory.path()) { return 1 }
   }

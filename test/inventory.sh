@@ -11,3 +11,20 @@ expect_text approved/approvals.json "$digest"
 expect_exit 0 "$PROGRAM" revoke -i approved sort
 expect_exit 2 "$PROGRAM" revoke -i approved sort
 expect_text err "isn't in the inventory"
+
+# Approving a run takes the tools that ran, and only while they're as they were then.
+script bin/total 'wc -l < /dev/null'
+expect_exit 0 record total
+expect_exit 0 "$PROGRAM" approve-run -i from_run log
+expect_exit 0 "$PROGRAM" check -i from_run
+expect_output 'total: approved
+wc: approved'
+
+script bin/total 'uname'
+expect_exit 2 "$PROGRAM" approve-run -i from_run log
+expect_text err "isn't the same as when it was called"
+
+expect_exit 126 record --enforce -i from_run total
+expect_exit 0 "$PROGRAM" approve-run -i from_run log
+expect_exit 1 "$PROGRAM" check -i from_run
+expect_text out 'total: changed since approval'
