@@ -3,7 +3,15 @@ import unix { Machine, Process, ProcessInfo }
 import ./call_log { CallId, Origin, ProcessId }
 
 // The variables that make `id` the caller of whatever a program goes on to run.
-pub fn variables(id: CallId) -> List<(Text, Text)> { [("WHICHTOOLS_CALLER", id)] }
+pub fn variables(id: CallId) -> List<(Text, Text)> {
+  [("WHICHTOOLS_CALLER", id), ("WHICHTOOLS_DEPTH", "{depth() + 1}")]
+}
+
+// How deeply this call is nested. The count starts again wherever the environment is cleared.
+pub fn depth() -> Int {
+  number = Env.get("WHICHTOOLS_DEPTH")?.to_int() else return 0
+  u32.of(number) else 0
+}
 
 pub fn of_this_process(wrapper_pid: Int) -> Origin {
   Origin {

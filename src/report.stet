@@ -18,7 +18,7 @@ pub fn render(run: Run) -> Text {
   sections.join("\n")
 }
 
-// Whether the log has no known gaps, and every call passed any inventory that the run was held to.
+// Whether the log has no known gaps, and every call started and passed any inventory that it had.
 pub fn is_clean(run: Run) -> Bool {
   claim if result and run.start.inventory is not none {
     every call in run.calls { call.verdict == :approved }
@@ -26,7 +26,9 @@ pub fn is_clean(run: Run) -> Bool {
 
   claim if result { run.end is not none and run.damaged_lines.is_empty() }
 
-  gaps(run).is_empty() and not run.calls.any(call => is_finding(run, call))
+  gaps(run).is_empty()
+    and run.launch_failures.is_empty()
+    and not run.calls.any(call => is_finding(run, call))
 }
 
 // With no inventory, nothing is approved, and that's no news.

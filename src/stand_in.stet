@@ -13,6 +13,10 @@ import ./policy
 import ./search_path
 import ./session { Session, StandIn }
 
+// A tool such as ccache runs the first other file of its own name on the search path. That's its
+// stand-in, which leads back to it. With no limit, the two would go on until the disk was full.
+const max_depth = 1000
+
 // This only returns, with an exit code, if the tool wasn't run.
 pub fn run(stand_in: StandIn) -> u8 {
   arguments: List<Text> = Env.args().map(argument => "{argument}")
@@ -70,6 +74,10 @@ fn serve(run: Session, stand_in: StandIn, arguments: [Text]) -> u8 {
   file = real else return refuse(launch.not_found_code, call)
   if not call.is_allowed { return refuse(launch.cannot_run_code, call) }
 
+  if origin.depth() > max_depth {
+    return abandon(launch.cannot_run_code, log, call, "calls are nested over {max_depth} deep")
+  }
+
   failure = launch.replace(Launch {
     path: file,
     name: name_for_tool(stand_in, file, own_name()),
@@ -77,8 +85,13 @@ fn serve(run: Session, stand_in: StandIn, arguments: [Text]) -> u8 {
     variables: origin.variables(call.id),
   })
 
-  call_log.append(log, :launch_failure(LaunchFailure { call: call.id, reason: "{failure.reason}" }))
-  io.report(failure.exit_code(), "whichtools: {failure}")
+  abandon(failure.exit_code(), log, call, "{failure.reason}")
+}
+
+// Corrects the log, which says that the call was allowed, when its tool doesn't start after all.
+fn abandon(code: u8, log: Path, call: Call, reason: Str) -> u8 {
+  call_log.append(log, :launch_failure(LaunchFailure { call: call.id, reason }))
+  io.report(code, "whichtools: can't run {call.tool}: {system.unquoted_line(reason)}")
 }
 
 fn refuse(code: u8, call: Call) -> u8 {

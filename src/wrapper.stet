@@ -87,11 +87,12 @@ fn path_for_script(start: Start, stand_ins: Str) -> Text {
 // A script often doesn't notice that a call was refused, as in the middle of a pipeline. Its output
 // is then incomplete, so the run mustn't look like a success.
 fn code_for_refusals(log: Path) -> u8 {
-  refusals = call_log.read(log).calls.count(call => not call.is_allowed)
+  logged = call_log.read(log)
+  refusals = logged.calls.count(call => not call.is_allowed) + logged.launch_failures.size
   if refusals == 0 { return 0 }
   io.report(
     launch.cannot_run_code,
-    "whichtools: the script exited with 0, but had {refusals} of its calls refused",
+    "whichtools: the script exited with 0, but {refusals} of its calls didn't run",
   )
 }
 

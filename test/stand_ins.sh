@@ -61,6 +61,13 @@ printf '#!/no/interpreter\n' > bin/bare
 expect_exit 127 record bare
 expect_text log '"record":"launch_failure"'
 
+# A tool that keeps finding its own stand-in is stopped.
+script bin/circle 'exec circle'
+expect_exit 126 record circle
+expect_exit 1 "$PROGRAM" report log
+expect_text out "circle  # didn't start: 'calls are nested over 1000 deep'"
+expect_text out '1,001 calls'
+
 [ -z "$(ls -A tmp)" ] || fail "the stand-ins were left behind"
 
 mkdir a:b
