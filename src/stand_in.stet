@@ -56,6 +56,7 @@ fn serve(run: Session, stand_in: StandIn, arguments: [Text]) -> u8 {
 
   tool = stand_in.tool
   real = search_path.find(run.search_path, tool)
+  stat_when_checked = stat_of(real)
   checked = inspection.inspect(run.inventory, tool, real)
   call = Call {
     id: codec.hex(Random.bytes(12)),
@@ -78,6 +79,11 @@ fn serve(run: Session, stand_in: StandIn, arguments: [Text]) -> u8 {
     return abandon(launch.cannot_run_code, log, call, "calls are nested over {max_depth} deep")
   }
 
+  // The wait for the log may have been long enough for an upgrade to replace the tool.
+  if run.mode == :enforcing and stat_of(file) != stat_when_checked {
+    return abandon(launch.cannot_run_code, log, call, "it changed just after its check")
+  }
+
   failure = launch.replace(Launch {
     path: file,
     name: name_for_tool(stand_in, file, own_name()),
@@ -97,6 +103,8 @@ fn abandon(code: u8, log: Path, call: Call, reason: Str) -> u8 {
 fn refuse(code: u8, call: Call) -> u8 {
   io.report(code, "whichtools: refused {call.tool}: {system.unquoted_line(call.verdict.label)}")
 }
+
+fn stat_of(file: Str?) -> io.Stat? { io.stat(any_path(try file)) }
 
 fn own_name() -> Text {
   match Process.program_name() {
