@@ -2,6 +2,7 @@
 // records the call and then becomes the tool. So the tool keeps the process that its caller
 // started, and signals, streams and exit codes need no passing on.
 import codec
+import file_details
 import io
 import system { any_path }
 import unix { Process }
@@ -56,7 +57,7 @@ fn serve(run: Session, stand_in: StandIn, arguments: [Text]) -> u8 {
 
   tool = stand_in.tool
   real = search_path.find(run.search_path, tool)
-  stat_when_checked = stat_of(real)
+  checked_version = version_of(real)
   checked = inspection.inspect(run.inventory, tool, real)
   call = Call {
     id: codec.hex(Random.bytes(12)),
@@ -80,7 +81,7 @@ fn serve(run: Session, stand_in: StandIn, arguments: [Text]) -> u8 {
   }
 
   // The wait for the log may have been long enough for an upgrade to replace the tool.
-  if run.mode == :enforcing and stat_of(file) != stat_when_checked {
+  if run.mode == :enforcing and version_of(file) != checked_version {
     return abandon(launch.cannot_run_code, log, call, "it changed just after its check")
   }
 
@@ -104,7 +105,11 @@ fn refuse(code: u8, call: Call) -> u8 {
   io.report(code, "whichtools: refused {call.tool}: {system.unquoted_line(call.verdict.label)}")
 }
 
-fn stat_of(file: Str?) -> io.Stat? { io.stat(any_path(try file)) }
+// This uses the file's ctime, which can't be set back as its time of modification can.
+fn version_of(file: Str?) -> (Int, Int, system.FileTime)? {
+  details = try file_details.metadata(any_path(try file), follow: true)
+  (details.device, details.inode, details.changed)
+}
 
 fn own_name() -> Text {
   match Process.program_name() {

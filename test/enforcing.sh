@@ -35,10 +35,10 @@ script job 'total; /bin/rm ran; cp edited bin/total; total'
 expect_refusal 126 'changed since approval'
 
 # The tool is edited after its check, while its call has the log open and waits for its turn.
-cp original bin/total
+cp -p original bin/total
 script job 'exec 9< log; /usr/bin/flock 9; (exec 9<&-; : > started; exec total) &
   until [ -e started ] && /bin/ls -l /proc/$!/fd | /bin/grep -q "/log$"; do /bin/sleep 0.02; done
-  /bin/cp edited bin/total; exec 9<&-; wait $!'
+  /bin/cp -p edited bin/total; exec 9<&-; wait $!'
 expect_refusal 126 'it changed just after its check'
 
 script job 'cp edited bin/cat; cat'
