@@ -10,8 +10,12 @@ pub data Inspection { sha256: Digest?, verdict: Verdict }
 
 // `path` is where the search path has the tool called `name`, if anywhere.
 pub fn inspect(approved: Inventory?, name: Str, path: Str?) -> Inspection {
-  // A digest alone never approves a tool.
-  claim if result.verdict == :approved { contents.are_equal returned true }
+  // A tool passes only by an approval of its own name and digest, and never by the digest alone.
+  claim if result.verdict == :approved {
+    result.sha256 is not none
+      and approved?.approvals.get(name)?.sha256 == result.sha256
+      and contents.are_equal returned true
+  }
 
   file = path else return Inspection { sha256: none, verdict: :gone }
   var evidence = Evidence {

@@ -40,6 +40,12 @@ pub fn start_child(program: Launch) -> exec.Child {
 
 // Turns this process into the program, and so only returns if that fails.
 pub fn replace(program: Launch) -> CannotRun {
+  // The command has the same path and arguments, or else has sh run those.
+  claim before Launch.command(given) {
+    (given.path == program.path and given.arguments == program.arguments)
+      or (given.path == "/bin/sh" and given.arguments == ["--", program.path] + program.arguments)
+  }
+
   var reason = exec.replace(program.command(), program.options())
   if reason is :invalid {
     shell = program.through_shell()

@@ -10,6 +10,10 @@ import ./session
 import ./stand_in
 import ./wrapper
 
+// A stand-in has no way to run a tool but the one that stand_in.serve's claims cover.
+claim never uses launch.replace except [stand_in.serve]
+claim never uses programs except [launch.replace, wrapper.run]
+
 // Lists the tools that a script calls, and holds them to an approved inventory.
 type Action =
   | run(script: cli.Setting, arguments: cli.Rest, RunOptions)  // run a script, and log its calls
