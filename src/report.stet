@@ -143,7 +143,8 @@ fn gaps(run: Run) -> List<Text> {
 const blind_spots: List<Text> = [
   "Calls by absolute path, such as /usr/bin/sort, skip the search path. They go unseen: they",
   "aren't listed, checked or refused. The same goes for relative paths such as ./helper, the",
-  "interpreter on a #! line, the shell's built-in commands, and tools that are found through a",
-  "folder that the script adds to PATH, a relative folder of PATH after a cd, or sudo. So an",
-  "approval that looks unused may still be needed.",
+  "interpreter on a #! line, and the shell's built-in commands. Calls are also missed if the",
+  "script sets its own PATH or becomes another user, or if it finds a tool in a folder that",
+  "couldn't be listed at the start, such as a relative one after a cd. So an approval that looks",
+  "unused may still be needed.",
 ]
