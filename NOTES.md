@@ -1,8 +1,15 @@
 # Notes
 
 ## Open questions
-- SPEC.md doesn't say whether an approval is tied to a place. Here it covers a name and its exact
-  contents, so an identical file in another folder of the search path is still approved.
+- Is argv[0] one of the arguments that stay unchanged? Here it's kept, except where it would lead
+  a tool back to its stand-in. A call by the stand-in's full path, and a call of Python or GCC, get
+  the real tool's path instead. Otherwise Python silently leaves its virtual environment, and GCC
+  can't compile. Another tool that finds its files that way has to be added to `looks_itself_up`.
+- What should happen to a tool such as ccache, which runs the next tool of its own name on PATH? By
+  rule 1 that call leads back to the same tool, forever. SPEC.md gives no limit, but a call that's
+  nested over 1,000 deep is stopped, so that such a script fails and doesn't fill the disk.
+- Is an approval tied to a place? Here it covers a name and its exact contents, so an identical
+  file in another folder of the search path is still approved.
 
 ## Rules that must always hold
 1. An allowed call reaches the tool that my own search path would have chosen.
@@ -11,3 +18,20 @@
 4. No tool runs through a stand-in without leaving a record.
 5. Calls made at the same moment each leave exactly one intact record.
 6. The report shows every recorded call once, under its caller, and says what it couldn't see.
+
+## Other rules
+- A log holds one run, and is never overwritten. Only its owner can read it, since arguments may be
+  secret. In it, a byte that isn't UTF-8 is written as the code point U+10FE00 plus that byte.
+- A run and its report use the approvals as they stood when the run began.
+- When enforcing, the stand-ins are the script's whole PATH, so a tool that's installed during the
+  run isn't found. When recording, the original PATH follows them, and the report names such a tool.
+- A script's name with no slash is a call like any other, so `run sh job` needs `sh` approved.
+- `run` waits for the script's background jobs, even daemons, until `--wait` is up or it's told to
+  stop. It never kills them, and the report says how many were left.
+- `run` passes SIGTERM, SIGHUP, SIGUSR1 and SIGUSR2 on to the script. It leaves SIGINT and SIGQUIT
+  for the terminal to deliver.
+- The script and its tools get two more variables, WHICHTOOLS_CALLER and WHICHTOOLS_DEPTH.
+- Calls with the same caller are listed in the order that they were recorded, which in a pipeline
+  varies from run to run.
+- `approve-run` leaves out refused calls, and approves nothing if a tool has changed since the run.
+- Revoking or replacing an approval keeps its saved copy.
