@@ -7,7 +7,10 @@ import ./policy { Mode, Verdict }
 
 pub type Record = start(Start) | call(Call) | launch_failure(LaunchFailure) | end(End)
 
-pub Record is Json { tag = :member("record") }
+pub Record is Json {
+  tag = :member("record")
+  is_saved = true
+}
 
 pub data Start is Json {
   at: Moment,

@@ -6,7 +6,9 @@ import system { any_path }
 import ./contents { Digest }
 
 // `path` is where the tool was when it was approved.
-pub data Approval is Json { path: Text, sha256: Digest, approved_at: Moment }
+pub data Approval { path: Text, sha256: Digest, approved_at: Moment }
+
+pub Approval is Json { is_saved = true }
 
 // The approvals, by the name of their tool.
 pub type Approvals = Map<Text, Approval>
