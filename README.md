@@ -54,7 +54,7 @@ loads. A file that's swapped in the instant before the exec goes unnoticed.
 
 Proved:
 - A stand-in only launches the file that the search of the original path returned, with the
-  arguments that it read. That search takes the first candidate that can be run.
+  arguments that it read. Of a list of candidates, the first that can be run is chosen.
 - In enforcing mode, it only launches a file whose digest is approved under that tool's name, and
   for which the comparison with a saved copy succeeded.
 - It only launches a tool once a record of that name, path and arguments has been added to the log.
@@ -63,7 +63,7 @@ Proved:
   isn't judged clean if a call failed its check, and no run is if its log is damaged or unfinished.
 
 Only tested:
-- Splitting PATH, telling which files can be run, and opening, hashing and comparing files.
+- Turning PATH into candidates, telling which can be run, and opening, hashing and comparing files.
 - That stand-ins get their run's settings, and that arguments, streams, variables and signals reach
   the real tool intact. Scripts compare real runs with and without the stand-ins.
 - That simultaneous calls each leave one intact line: with 300 real processes, and in a simulation
