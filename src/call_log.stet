@@ -18,6 +18,11 @@ pub data Start is Json {
   search_path: Text,  // the original one, without the stand-ins
   mode: Mode,
   inventory: Inventory?,
+  missing_tools: List<Text> = [],  // approved, but not on the search path
+}
+
+pub spec fn Start.approves(self, name: Text) -> Bool {
+  @inventory is some(held) and held.approvals.has(name)
 }
 
 pub type CallId = Text

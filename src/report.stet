@@ -25,6 +25,7 @@ pub fn is_clean(run: Run) -> Bool {
   }
 
   claim if result { run.end is not none and run.damaged_lines.is_empty() }
+  claim if result { run.start.missing_tools.is_empty() }
 
   gaps(run).is_empty()
     and run.launch_failures.is_empty()
@@ -39,8 +40,8 @@ fn is_finding(run: Run, call: Call) -> Bool {
 fn unused_approvals(run: Run) -> List<Text> {
   claim every name: Text {
     result.has(name)
-      == (run.start.inventory is some(held)
-        and held.approvals.has(name)
+      == (run.start.approves(name)
+        and not run.start.missing_tools.has(name)
         and not run.calls.any(call => call.tool == name))
   }
 

@@ -22,6 +22,28 @@ pub data Request {
 
 // Runs the script behind stand-ins, and returns the code to exit with.
 pub fn run(request: Request) -> u8 {
+  // No approved tool is lost from sight: it has a stand-in, or else the log says that it's missing.
+  claim before supervisor.start(_) {
+    any call_log.create(_, logged) returned _ {
+      any Session.install(_, _, stand_ins) returned _ {
+        every name: Text {
+          if logged.missing_tools.has(name) {
+            logged.approves(name)
+              and was_absent(logged.search_path, name)
+              and not stand_ins.has(name)
+          } else if logged.approves(name) {
+            was_found(logged.search_path, name) and stand_ins.has(name)
+          }
+        }
+      }
+    }
+  }
+
+  // An enforcing run only succeeds if it began with all of its approved tools.
+  claim if succeeds and result == 0 and request.mode == :enforcing {
+    any call_log.create(_, logged) returned _ { logged.missing_tools.is_empty() }
+  }
+
   start = Start {
     at: Clock.now(),
     command: request.command,
@@ -52,6 +74,14 @@ pub fn run(request: Request) -> u8 {
     :exited(code) => code
     :killed(signal) => end_by_signal(signal)
   }
+}
+
+spec fn was_found(searched: Str, name: Str) -> Bool {
+  search_path.find(searched, name) returned some(_)
+}
+
+spec fn was_absent(searched: Str, name: Str) -> Bool {
+  search_path.find(searched, name) returned none
 }
 
 fn start_script(start: Start, log: Path, folder: Path, tools: Set<Text>) -> exec.Child {

@@ -68,3 +68,46 @@ expect_output fallback
 expect_warnings
 expect_exit 1 "$PROGRAM" report first_log
 cmp first_report out
+
+# It's the same however a tool was lost, in either mode, and though the script never calls it.
+lose() {
+  case $1 in
+    removed) rm "$2" ;;
+    not_executable) chmod -x "$2" ;;
+    folder) rm "$2" && mkdir "$2" ;;
+    broken_link) ln -sf nowhere "$2" ;;
+    link_loop) rm "$2" && ln -s "$PWD/$2" "$2" ;;
+  esac
+}
+
+mkdir spare
+script job 'command -v zeta || command -v ledger-total || echo absent'
+for way in removed not_executable folder broken_link link_loop; do
+  rm -rf bin/*
+  for tool in zeta ledger-total; do
+    script "bin/$tool" ''
+    script "spare/$tool" ''
+    "$PROGRAM" approve -i approved "$tool"
+    lose "$way" "bin/$tool"
+  done
+
+  for code_and_command in '0 record' '126 record --enforce'; do
+    expect_exit $code_and_command -i approved ./job
+    expect_output absent
+    expect_warnings ledger-total zeta
+    expect_exit 1 "$PROGRAM" report log
+    expect_gaps ledger-total zeta
+    expect_unused cut sort
+  done
+
+  # A tool isn't missing if a later folder has it.
+  (PATH="$PATH:$PWD/spare" && expect_exit 0 record --enforce -i approved ./job)
+  expect_warnings
+  expect_exit 0 "$PROGRAM" report log
+  expect_unused cut ledger-total sort zeta
+done
+
+# The warnings come before anything that the script prints.
+script job 'echo started >&2'
+expect_exit 0 record -i approved ./job
+[ "$(sed -n '3,$p' err)" = started ] || fail "the warnings didn't come first: $(cat err)"
