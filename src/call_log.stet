@@ -18,7 +18,7 @@ pub data Start is Json {
   search_path: Text,  // the original one, without the stand-ins
   mode: Mode,
   inventory: Inventory?,
-  missing_tools: List<Text> = [],  // approved, but not on the search path
+  missing_tools: List<Text> = [],  // approved, but not on the search path, in name order
 }
 
 pub spec fn Start.approves(self, name: Text) -> Bool {

@@ -66,6 +66,19 @@ test "check tells a changed tool from a damaged copy and from a tool that's gone
   })
 }
 
+test "a log that doesn't say which tools were missing is reported as having none" with scenarios {
+  with_tools(() => {
+    start = `{"record":"start","at":"2027-01-04T09:00:00Z","command":["./job"],"search_path":"bin","mode":"enforcing","inventory":{"folder":"/ok","approvals":{"total":{"path":"bin/total","sha256":"a807","approved_at":"2027-01-04T08:00:00Z"}}}}`
+    end = `{"record":"end","at":"2027-01-04T09:00:01Z","ending":{"exited":0},"left_running":0,"new_tools":[]}`
+    write_file("log", "{start}\n{end}\n")
+    reported = run_command("report log")
+    expect reported.exit_code == 0
+    expect reported.stdout.contains(
+      "Unused approvals\n  total\n\nWhat this report can't see\n  Calls"
+    )
+  })
+}
+
 test "whatever fails, an approval is saved whole or not at all" with scenarios {
   with_tools(() => {
     expect run_command("approve -i ok wc") == CommandResult {}

@@ -47,7 +47,8 @@ fn unused_approvals(run: Run) -> List<Text> {
 
   approved = run.start.inventory else return []
   called = Set.of(run.calls.map(call => call.tool))
-  approved.approvals.keys().filter(name => not called.has(name)).sorted()
+  missing = Set.of(run.start.missing_tools)
+  approved.approvals.keys().filter(name => not called.has(name) and not missing.has(name)).sorted()
 }
 
 fn section(title: Str, lines: [Text]) -> Text {
@@ -119,8 +120,13 @@ fn tools(run: Run) -> List<Text> {
 
 // What is known to be missing from this run's log.
 fn gaps(run: Run) -> List<Text> {
-  var found =
-    run.damaged_lines.map(line => "! Line {line} of the log is damaged, and may have been a call.")
+  var found = run.start.missing_tools.map(tool => {
+    "! {quote(tool)} is approved but wasn't on the search path when the run began, so its calls are unseen."
+  })
+
+  found += run.damaged_lines.map(
+    line => "! Line {line} of the log is damaged, and may have been a call."
+  )
   end = run.end
     else return found + ["! The log has no end. The run is still going, or it was cut off."]
 

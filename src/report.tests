@@ -94,6 +94,19 @@ test "each gap in the log is named" {
   expect not is_clean(run)
 }
 
+test "a missing tool is a gap and not an unused approval, even if the log has no end" {
+  var run = run_of([], ["total", "cut", "a\nb"])
+  run.start.missing_tools = ["a\nb", "total"]
+  run.start.mode = each(:recording, :enforcing)
+  run.end = each(some(quiet_end()), none)
+
+  gap = "is approved but wasn't on the search path when the run began, so its calls are unseen."
+  expect render(run).contains(
+    "Unused approvals\n  cut\n\nWhat this report can't see\n  ! $'a\\nb' {gap}\n  ! total {gap}\n"
+  )
+  expect not is_clean(run)
+}
+
 test "whatever a log holds, its report has no control codes" (run: Run) {
   expect render(run).chars.all(c => c == '\n' or not c.is_unsafe_to_print())
   expect tree(run).size == run.calls.size + 1

@@ -31,7 +31,10 @@ pub fn is_runnable(file: Str) -> Bool {
 
 // Returns the file that a call of `name` runs. Links aren't resolved, since a tool may look at the
 // path that it was started by.
-pub fn find(search_path: Str, name: Str) -> Text? { first_runnable(candidates(search_path, name)) }
+pub fn find(search_path: Str, name: Str) -> Text? {
+  if name.has('/') { return none }  // A shell never searches for such a name.
+  first_runnable(candidates(search_path, name))
+}
 
 fn first_runnable(files: [Text]) -> Text? {
   // A file is chosen only if it can be run, and all that come before it can't.

@@ -8,6 +8,7 @@ import ./inventory
 import ./launch { Launch }
 import ./origin
 import ./policy { Mode }
+import ./quoting { quote }
 import ./search_path
 import ./session { Session }
 import ./supervisor { Outcome }
@@ -44,33 +45,43 @@ pub fn run(request: Request) -> u8 {
     any call_log.create(_, logged) returned _ { logged.missing_tools.is_empty() }
   }
 
+  searched = search_path.current()
+  approved = if request.inventory is some(folder) { inventory.load(folder) } else { none }
+  tools = survey(searched, search_path.tool_names(searched), approved?.approvals.keys() else [])
   start = Start {
     at: Clock.now(),
     command: request.command,
-    search_path: search_path.current(),
+    search_path: searched,
     mode: request.mode,
-    inventory: if request.inventory is some(folder) { inventory.load(folder) } else { none },
+    inventory: approved,
+    missing_tools: tools.missing,
   }
 
   script_ending = sockets.receive_signals(
     supervisor.watched,
     signals => io.with_temp_folder(folder => {
-      tools = search_path.tool_names(start.search_path)
       call_log.create(request.log, start)
-      script = start_script(start, request.log, folder, tools) catch e {
+      for tool in tools.missing {
+        io.print_error("whichtools: {quote(tool)} is approved but isn't on the search path")
+      }
+
+      script = start_script(start, request.log, folder, tools.present) catch e {
         io.remove(request.log)  // Nothing ran, and the log would be in the way of another try.
         fail e
       }
 
       Outcome { ending, left_running } = supervisor.wait(script, signals, request.patience)
-      new_tools = search_path.tool_names(start.search_path).difference(tools).keys()
+      new_tools = search_path.tool_names(start.search_path).difference(tools.present).keys()
       call_log.append(request.log, :end(End { at: Clock.now(), ending, left_running, new_tools }))
       ending
     }),
   )
 
   match script_ending {
-    :exited(0) if request.mode == :enforcing => code_for_refusals(request.log)
+    :exited(0) if request.mode == :enforcing => {
+      code = code_for_refusals(request.log)
+      if tools.missing.is_empty() { code } else { launch.cannot_run_code }
+    }
     :exited(code) => code
     :killed(signal) => end_by_signal(signal)
   }
@@ -82,6 +93,35 @@ spec fn was_found(searched: Str, name: Str) -> Bool {
 
 spec fn was_absent(searched: Str, name: Str) -> Bool {
   search_path.find(searched, name) returned none
+}
+
+// The tools that get a stand-in, and the approved ones that don't. A stand-in for one of those
+// would fool a script that tests for the tool with `command -v`.
+data Tools { present: Set<Text>, missing: List<Text> }
+
+// `listed` is what the search path's folders showed. It doesn't decide for an approved tool, since
+// a shell also finds tools in a folder that can't be listed.
+fn survey(searched: Str, take listed: Set<Text>, approved: [Text]) -> Tools {
+  claim every name in result.missing {
+    approved.has(name) and was_absent(searched, name) and not result.present.has(name)
+  }
+
+  claim every name in approved {
+    result.missing.has(name) or (was_found(searched, name) and result.present.has(name))
+  }
+
+  var present = listed, missing = Set<Text>()
+  for at, name in approved {
+    invariant every tool in missing { approved.has(tool) and was_absent(searched, tool) }
+    invariant every tool in approved[..at] {
+      missing.has(tool) or (was_found(searched, tool) and present.has(tool))
+    }
+
+    if search_path.find(searched, name) is none { missing.add(name) } else { present.add(name) }
+  }
+
+  present.remove_all(missing)
+  Tools { present, missing: missing.keys().sorted() }
 }
 
 fn start_script(start: Start, log: Path, folder: Path, tools: Set<Text>) -> exec.Child {
