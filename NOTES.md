@@ -1,15 +1,10 @@
 # Notes
 
 ## Open questions
-- Is argv[0] one of the arguments that stay unchanged? Here it's kept, except where it would lead
-  a tool back to its stand-in. A call by the stand-in's full path, and a call of Python or GCC, get
-  the real tool's path instead. Otherwise Python silently leaves its virtual environment, and GCC
-  can't compile. Another tool that finds its files that way has to be added to `looks_itself_up`.
-- What should happen to a tool such as ccache, which runs the next tool of its own name on PATH? By
-  rule 1 that call leads back to the same tool, forever. SPEC.md gives no limit, but a call that's
-  nested over 1,000 deep is stopped, so that such a script fails and doesn't fill the disk.
-- Is an approval tied to a place? Here it covers a name and its exact contents, so an identical
-  file in another folder of the search path is still approved.
+- Does rule 8 cover a tool that leaves the search path during the run, because it's removed or
+  because the script does a cd and PATH has a relative folder? Its stand-in stays, so `command -v`
+  still succeeds, though a call is recorded and refused with 127. Without the stand-in, that call
+  would leave no trace, and the run would pass.
 
 ## Rules that must always hold
 1. An allowed call reaches the tool that my own search path would have chosen.
@@ -18,8 +13,21 @@
 4. No tool runs through a stand-in without leaving a record.
 5. Calls made at the same moment each leave exactly one intact record.
 6. The report shows every recorded call once, under its caller, and says what it couldn't see.
+7. A run that began with an approved tool missing never gets a clean report, and never exits with 0
+   when enforcing.
+8. A script never finds a tool that its own search path wouldn't have found.
 
 ## Other rules
+- A tool gets its caller's argv[0], except where that would lead it back to its stand-in. A call by
+  the stand-in's full path, and a call of Python or GCC, get the real tool's path instead. Another
+  tool that finds its files by argv[0] has to be added to `looks_itself_up`.
+- A call that's nested over 1,000 deep is stopped. So a tool such as ccache, which runs the next
+  tool of its own name on PATH, fails and doesn't fill the disk.
+- An approval covers a name and its exact contents, and no place. An identical file in another
+  folder of the search path is still approved.
+- An approved tool in a folder that can be searched but not listed isn't missing, and gets a
+  stand-in.
+- A log that doesn't say which tools were missing is reported as having none.
 - A log holds one run, and is never overwritten. Only its owner can read it, since arguments may be
   secret. In it, a byte that isn't UTF-8 is written as the code point U+10FE00 plus that byte.
 - A run and its report use the approvals as they stood when the run began.

@@ -29,11 +29,16 @@ see. If `sort` had been upgraded and `basename` never approved, its tree would b
     └─ xargs basename -a
        └─ basename -a 3 2 1  # not approved
 
+An approved tool is *missing* if the search path has no runnable file of its name when the run
+begins. `run` warns of each on standard error, whether or not the script calls it. The script still
+runs, and finds the tool absent. The report names it among what it can't see and not as an unused
+approval, even if the tool is later restored or revoked.
+
 | Command | Exit code |
 |-|-|
-| `run` | The script's own. 125 if whichtools failed, and 126 or 127 if the script couldn't be run or found. With `--enforce`, 126 in place of 0 if any call didn't run |
+| `run` | The script's own. 125 if whichtools failed, and 126 or 127 if the script couldn't be run or found. With `--enforce`, 126 in place of 0 if any call didn't run, or an approved tool was missing |
 | a call in the script | The tool's own. 125 if it couldn't be recorded, 126 if it was refused, 127 if the tool is gone |
-| `report` | 1 if it marks a call, or knows of a gap in the log |
+| `report` | 1 if it marks a call, or knows of a gap in the log, such as a missing tool |
 | `check` | 1 if an approved tool has changed, is gone or can't be checked |
 | any | 2 for a wrong command line and, apart from `run`, for any other failure |
 
@@ -50,6 +55,9 @@ refused, and the report names the other such cases. The script runs as you, so a
 edit the log or the inventory. Only a tool's own file is checked, and not the libraries that it
 loads. A file that's swapped in the instant before the exec goes unnoticed.
 
+**A call of a name that's neither approved nor on the search path leaves no trace.** It has no
+stand-in, so it isn't logged or reported, and a script that ignores its failure still passes.
+
 ## What's proved, and what's tested
 
 Proved:
@@ -59,14 +67,19 @@ Proved:
   for which the comparison with a saved copy succeeded.
 - It only launches a tool once a record of that name, path and arguments has been added to the log.
 - A record's JSON reads back as the same record.
-- An approval is counted as unused exactly when no recorded call names it. A run with an inventory
-  isn't judged clean if a call failed its check, and no run is if its log is damaged or unfinished.
+- Before the script starts, each approved tool has been searched for. If it was found, it's among
+  those to get a stand-in. If not, it's left out of them, and logged as missing.
+- With a tool logged as missing, the exit code that's chosen at an enforcing run's end is never 0.
+- An approval is counted as unused exactly when its tool wasn't missing and no recorded call names
+  it. A run with an inventory isn't judged clean if a call failed its check or a tool was missing,
+  and no run is if its log is damaged or unfinished.
 
 Only tested:
 - Turning PATH into candidates, telling which can be run, and opening, hashing and comparing files.
-- That stand-ins get their run's settings, and that arguments, streams, variables and signals reach
-  the real tool intact. Scripts compare real runs with and without the stand-ins.
+- That stand-ins are made and get their run's settings, and that arguments, streams, variables and
+  signals reach the real tool intact. Scripts compare real runs with and without the stand-ins.
 - That simultaneous calls each leave one intact line: with 300 real processes, and in a simulation
   with a failing disk.
 - That approvals survive a kill, a power cut and another change at the same time.
-- The call tree, the report's text, and the wait for background jobs.
+- The call tree, the report's text, the warnings, the exact exit codes, and the wait for
+  background jobs.
