@@ -30,6 +30,8 @@
 - A log that doesn't say which tools were missing is reported as having none.
 - A log holds one run, and is never overwritten. Only its owner can read it, since arguments may be
   secret. In it, a byte that isn't UTF-8 is written as the code point U+10FE00 plus that byte.
+- If the log is removed or emptied during a run, later calls can't be recorded and so don't run, and
+  `run` exits with 125.
 - A run and its report use the approvals as they stood when the run began.
 - When enforcing, the stand-ins are the script's whole PATH, so a tool that's installed during the
   run isn't found. When recording, the original PATH follows them, and the report names such a tool.

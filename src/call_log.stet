@@ -84,7 +84,20 @@ pub fn create(path: Path, start: Start) { io.save_new_private(path, line_of(:sta
 
 // Writers take turns under a lock, and the record is on the disk when this returns. If one is
 // killed partway, the next starts on a new line.
-pub fn append(path: Path, record: Record) { io.append_lines(path, line_of(record)) }
+//
+// This fails if the log has been removed or emptied. A new file in its place wouldn't be private,
+// and no report would ever show its records.
+pub fn append(path: Path, record: Record) {
+  line = line_of(record)
+  if not io.exists(path) { fail io.error(path, :missing) }
+  var log = io.open_appender(path)
+
+  // If the log was removed during the wait for the lock, an empty one has just been made.
+  if log.size == 0 { fail io.error(path, :changed) }
+  if log.file.read_exact(log.size - 1, 1) != "\n".bytes { log.add("\n") }
+  log.add(line)
+  log.sync()
+}
 
 pub fn read(path: Path) -> Run {
   var lines = io.reader(path)

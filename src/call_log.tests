@@ -17,6 +17,23 @@ test "an earlier log isn't overwritten, and another file isn't taken for a log" 
   expect read("log") fails NotALog { .. }
 }
 
+test "a log that was removed or emptied takes no more records" {
+  record = Record.call(samples.call("sort"))
+  expect append("log", record) fails io.Error { reason: :missing, .. }
+  expect not io.exists("log")
+
+  io.save("log", "")
+  expect append("log", record) fails io.Error { reason: :changed, .. }
+  expect io.read("log").is_empty()
+}
+
+test "a record that was added survives a power cut" {
+  create("log", samples.start())
+  append("log", :call(samples.call("sort")))
+  Disk.restart(each(0..9))
+  expect read("log") == Run { start: samples.start(), calls: [samples.call("sort")] }
+}
+
 test "a record that was cut short is reported, and spoils no other" {
   create("log", samples.start())
   torn = encode(:call(samples.call("sort")))
