@@ -32,6 +32,9 @@
   secret. In it, a byte that isn't UTF-8 is written as the code point U+10FE00 plus that byte.
 - If the log is removed or emptied during a run, later calls can't be recorded and so don't run, and
   `run` exits with 125.
+- If a call couldn't be recorded, or the stand-ins' folder was removed during the run, the report
+  names that as a gap, without saying which calls. A log that doesn't say is reported as having no
+  such gap. Like a damaged line in the log, it keeps an enforcing run from exiting with 0.
 - A run and its report use the approvals as they stood when the run began.
 - When enforcing, the stand-ins are the script's whole PATH, so a tool that's installed during the
   run isn't found. When recording, the original PATH follows them, and the report names such a tool.

@@ -36,7 +36,7 @@ approval, even if the tool is later restored or revoked.
 
 | Command | Exit code |
 |-|-|
-| `run` | The script's own. 125 if whichtools failed, and 126 or 127 if the script couldn't be run or found. With `--enforce`, 126 in place of 0 if any call didn't run, or an approved tool was missing |
+| `run` | The script's own. 125 if whichtools failed, and 126 or 127 if the script couldn't be run or found. With `--enforce`, 126 in place of 0 if any call didn't run, the log has a damaged line or has lost records, or an approved tool was missing |
 | a call in the script | The tool's own. 125 if it couldn't be recorded, 126 if it was refused, 127 if the tool is gone |
 | `report` | 1 if it marks a call, or knows of a gap in the log, such as a missing tool |
 | `check` | 1 if an approved tool has changed, is gone or can't be checked |

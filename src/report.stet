@@ -130,6 +130,12 @@ fn gaps(run: Run) -> List<Text> {
   end = run.end
     else return found + ["! The log has no end. The run is still going, or it was cut off."]
 
+  if end.has_lost_records {
+    found.push(
+      "! A call couldn't be recorded, or the stand-ins were removed, so calls may be unseen."
+    )
+  }
+
   if end.left_running > 0 {
     found.push(
       "! The run ended with {end.left_running.with_noun("job", "jobs")} in the background, whose later calls are unseen."

@@ -86,6 +86,7 @@ test "each gap in the log is named" {
   (run, warning) = each(
     (Run { ..quiet, end: none }, "! The log has no end"),
     (Run { ..quiet, damaged_lines: [3] }, "! Line 3 of the log is damaged"),
+    (Run { ..quiet, end: End { ..quiet_end(), has_lost_records: true } }, "couldn't be recorded"),
     (Run { ..quiet, end: End { ..quiet_end(), left_running: 2 } }, "2 jobs in the background"),
     (Run { ..quiet, end: End { ..quiet_end(), new_tools: ["jq"] } }, "! jq appeared"),
   )

@@ -32,9 +32,13 @@ pub UnusableFolder is Shown {
 
 const links_name = "whichtools-stand-ins"
 
+// A stand-in that can't record its call removes this empty file, which works even on a full disk.
+const all_recorded_name = "all-recorded"
+
 // Fills the empty `folder`, and returns the entry to put on the script's search path.
 pub fn Session.install(self, folder: Path, tools: Set<Text>) -> Text {
   io.save("{folder}/session.json", json.encode(self), durable: false)
+  io.save("{folder}/{all_recorded_name}", "", durable: false)
   entry: Text = "{io.real_path(folder)}/{links_name}"
   if entry.has(':') { fail UnusableFolder { path: entry } }
   links = any_path(entry)
@@ -81,6 +85,14 @@ expect stand_in_at("/t/whichtools-stand-ins/sort")?.tool == "sort"
 expect stand_in_at("/usr/bin/whichtools") is none
 
 pub fn StandIn.load_session(self) -> Session {
-  folder = any_path(@path.trim_suffix("/{links_name}/{@tool}"))
-  json.decode<Session>(io.read("{folder}/session.json"))
+  json.decode<Session>(io.read("{@folder()}/session.json"))
 }
+
+pub fn StandIn.mark_lost_record(self) {
+  io.remove("{@folder()}/{all_recorded_name}", durable: false)
+}
+
+fn StandIn.folder(self) -> Path { any_path(@path.trim_suffix("/{links_name}/{@tool}")) }
+
+// This is also true if the whole folder has been cleared away, and the stand-ins with it.
+pub fn has_lost_records(folder: Path) -> Bool { not io.exists("{folder}/{all_recorded_name}") }

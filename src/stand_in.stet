@@ -22,6 +22,10 @@ const max_depth = 1000
 pub fn run(stand_in: StandIn) -> u8 {
   arguments: List<Text> = Env.args().map(argument => "{argument}")
   serve(stand_in.load_session(), stand_in, arguments) catch e {
+    stand_in.mark_lost_record() catch cause {
+      io.print_error("whichtools: the report won't know of this call: {cause}")
+    }
+
     io.report(launch.own_failure_code, "whichtools: can't record a call of {stand_in.tool}: {e}")
   }
 }

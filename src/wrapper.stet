@@ -71,8 +71,15 @@ pub fn run(request: Request) -> u8 {
       }
 
       Outcome { ending, left_running } = supervisor.wait(script, signals, request.patience)
-      new_tools = search_path.tool_names(start.search_path).difference(tools.present).keys()
-      call_log.append(request.log, :end(End { at: Clock.now(), ending, left_running, new_tools }))
+      end = End {
+        at: Clock.now(),
+        ending,
+        left_running,
+        new_tools: search_path.tool_names(start.search_path).difference(tools.present).keys(),
+        has_lost_records: session.has_lost_records(folder),
+      }
+
+      call_log.append(request.log, :end(end))
       ending
     }),
   )
@@ -159,10 +166,18 @@ fn path_for_script(start: Start, stand_ins: Str) -> Text {
 fn code_for_refusals(log: Path) -> u8 {
   logged = call_log.read(log)
   refusals = logged.calls.count(call => not call.is_allowed) + logged.launch_failures.size
-  if refusals == 0 { return 0 }
+  if refusals > 0 {
+    return io.report(
+      launch.cannot_run_code,
+      "whichtools: the script exited with 0, but {refusals} of its calls didn't run",
+    )
+  }
+
+  // A call only runs once its whole record is in the log.
+  if logged.damaged_lines.is_empty() and logged.end?.has_lost_records == false { return 0 }
   io.report(
     launch.cannot_run_code,
-    "whichtools: the script exited with 0, but {refusals} of its calls didn't run",
+    "whichtools: the script exited with 0, but the log may lack calls that didn't run",
   )
 }
 

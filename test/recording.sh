@@ -25,3 +25,29 @@ expect_exit 125 record ./job
 expect_output 125
 [ ! -e ran ] || fail "a tool ran though the log was gone"
 [ ! -s log ] || fail "a new log got the arguments: $(cat log)"
+
+# The script doesn't notice that a call couldn't be recorded, but the run and its report do.
+"$PROGRAM" approve -i approved total cat
+for job in '(ulimit -f 0; total) | cat' '(ulimit -n 4; total) | cat' \
+  '/bin/mv log moved; total; /bin/mv moved log'; do
+  script job "$job"
+  for code_and_command in '0 record' '126 record --enforce'; do
+    expect_exit $code_and_command -i approved ./job
+    [ ! -e ran ] || fail "a tool ran without a record: $job"
+    expect_exit 1 "$PROGRAM" report log
+    expect_text out "! A call couldn't be recorded"
+  done
+done
+
+# This is what a stand-in leaves if it's killed as it writes.
+script job 'printf "{\"record\":\"call\"," >> log; cat < /dev/null'
+expect_exit 126 record --enforce -i approved ./job
+expect_text err 'the log may lack calls'
+expect_exit 1 "$PROGRAM" report log
+expect_text out '! Line 2 of the log is damaged'
+
+# Once a script has cleared out TMPDIR, its calls go straight to the original search path.
+script job '/bin/rm -r "$TMPDIR"/*; total'
+expect_exit 0 record ./job
+expect_exit 1 "$PROGRAM" report log
+expect_text out 'or the stand-ins were removed'
