@@ -74,6 +74,15 @@ pub data Run {
   damaged_lines: List<Int> = [],
 }
 
+// The log is whole, and none of its calls was refused or failed to start.
+pub spec fn Run.ran_every_call(self) -> Bool {
+  (every call in @calls { call.is_allowed })
+    and @launch_failures.is_empty()
+    and @damaged_lines.is_empty()
+    and @end is some(end)
+    and not end.has_lost_records
+}
+
 pub data NotALog { path: Text }
 
 pub NotALog is Shown {

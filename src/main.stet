@@ -76,6 +76,10 @@ fn print_report(log: Path) -> u8 {
 }
 
 fn main() -> u8 {
+  // A run's exit code is the one that was chosen for it, and a run that failed doesn't exit with 0.
+  claim every wrapper.run(_) returned code { result == code }
+  claim if wrapper.run failed _ { result != 0 }
+
   own = session.own_stand_in() catch e { return io.report(own_failure_code, "whichtools: {e}") }
   if own is some(link) { return stand_in.run(link) }
 

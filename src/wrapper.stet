@@ -45,6 +45,26 @@ pub fn run(request: Request) -> u8 {
     any call_log.create(_, logged) returned _ { logged.missing_tools.is_empty() }
   }
 
+  // And only if its log, as it stands once the script has ended, shows that every call ran.
+  claim if succeeds and result == 0 and request.mode == :enforcing {
+    after supervisor.wait(_, _, _) returned _ {
+      any call_log.read(log) returned logged {
+        identical(log, request.log) and logged.ran_every_call()
+      }
+    }
+  }
+
+  // A script that failed never looks like a success, and one that's only watched keeps its code.
+  claim if succeeds {
+    any supervisor.wait(_, _, _) returned outcome {
+      match outcome.ending {
+        :exited(0) if request.mode == :enforcing => result is 0 | 126
+        :exited(code) => result == code
+        :killed(signal) => result == 128 + signal
+      }
+    }
+  }
+
   searched = search_path.current()
   approved = if request.inventory is some(folder) { inventory.load(folder) } else { none }
   tools = survey(searched, search_path.tool_names(searched), approved?.approvals.keys() else [])
@@ -164,6 +184,12 @@ fn path_for_script(start: Start, stand_ins: Str) -> Text {
 // A script often doesn't notice that a call was refused, as in the middle of a pipeline. Its output
 // is then incomplete, so the run mustn't look like a success.
 fn code_for_refusals(log: Path) -> u8 {
+  claim if succeeds {
+    any call_log.read(from) returned logged {
+      identical(from, log) and result == if logged.ran_every_call() { 0 } else { 126 }
+    }
+  }
+
   logged = call_log.read(log)
   refusals = logged.calls.count(call => not call.is_allowed) + logged.launch_failures.size
   if refusals > 0 {

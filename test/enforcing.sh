@@ -54,7 +54,16 @@ expect_refusal 127 'newcomer: not found'
 script job '/bin/rm bin/total; total'
 expect_refusal 127 'refused total: not on the search path'
 
+# An approved tool passes its check but can't be started, and the pipeline hides that too.
+printf '#!/no/interpreter\n' > bin/broken
+chmod +x bin/broken
 cp original bin/total
+rm bin/cat
+"$PROGRAM" approve -i approved broken
+script job 'broken | cat'
+expect_refusal 126 "the script exited with 0, but 1 of its calls didn't run"
+expect_exit 0 record -i approved ./job
+
 rm approved/copies/*
 script job 'total'
 expect_refusal 126 'its saved copy is missing or damaged'
