@@ -20,6 +20,22 @@ const max_depth = 1000
 
 // This only returns, with an exit code, if the tool wasn't run.
 pub fn run(stand_in: StandIn) -> u8 {
+  // The call is served once, under its own run's settings, with this process's arguments.
+  claim serve.calls.size <= 1
+  claim before serve(settings, served, arguments) {
+    served == stand_in
+      and (any StandIn.load_session(link) returned loaded {
+        link == stand_in and identical(loaded, settings)
+      })
+      and any Env.args returned given {
+        arguments.size == given.size and every at, word in given { arguments[at] == "{word}" }
+      }
+  }
+
+  // A call that the log lacks is never passed over in silence.
+  claim serve returned _ or StandIn.mark_lost_record(stand_in) called
+  claim result != 0
+
   arguments: List<Text> = Env.args().map(argument => "{argument}")
   serve(stand_in.load_session(), stand_in, arguments) catch e {
     stand_in.mark_lost_record() catch cause {
@@ -57,6 +73,41 @@ fn serve(run: Session, stand_in: StandIn, arguments: [Text]) -> u8 {
         and logged.path == program.path
         and logged.arguments == program.arguments
     }
+  }
+
+  // A call has one record, in its run's log. Only a launch failure can follow it.
+  claim before call_log.append(log, record) {
+    identical(log, any_path(run.log))
+      and if call_log.append called { record is :launch_failure(_) } else { record is :call(_) }
+  }
+
+  // In either mode, the record says just what was asked for, found and decided.
+  claim before call_log.append(_, record) {
+    if record is :call(logged) {
+      logged.tool == stand_in.tool
+        and logged.arguments == arguments
+        and logged.is_allowed == policy.allows(run.mode, logged.verdict)
+        and (any search_path.find(searched, name) returned found {
+          searched == run.search_path and name == logged.tool and found == logged.path
+        })
+        and any inspection.inspect(approved, name, path) returned found {
+          identical(approved, run.inventory)
+            and name == logged.tool
+            and path == logged.path
+            and found.verdict == logged.verdict
+            and found.sha256 == logged.sha256
+        }
+    }
+  }
+
+  // If this returns, the tool didn't run, and the log says so.
+  claim if succeeds { has_logged_refusal() or has_logged_launch_failure() }
+
+  // A call that's allowed is launched, unless it's nested too deep or its tool has just changed.
+  claim if succeeds and launch.replace never called {
+    has_logged_refusal()
+      or (any origin.depth() returned depth { depth > 1000 })
+      or (run.mode == :enforcing and has_seen_two_versions())
   }
 
   tool = stand_in.tool
@@ -97,6 +148,24 @@ fn serve(run: Session, stand_in: StandIn, arguments: [Text]) -> u8 {
   })
 
   abandon(failure.exit_code(), log, call, "{failure.reason}")
+}
+
+spec fn has_logged_refusal() -> Bool {
+  any call_log.append(_, record) returned _ { record is :call(logged) and not logged.is_allowed }
+}
+
+spec fn has_logged_launch_failure() -> Bool {
+  any call_log.append(_, first) returned _ {
+    any call_log.append(_, second) returned _ {
+      first is :call(logged) and second is :launch_failure(failure) and failure.call == logged.id
+    }
+  }
+}
+
+spec fn has_seen_two_versions() -> Bool {
+  any version_of(_) returned first {
+    any version_of(_) returned second { first != second }
+  }
 }
 
 // Corrects the log, which says that the call was allowed, when its tool doesn't start after all.

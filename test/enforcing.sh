@@ -68,5 +68,17 @@ rm approved/copies/*
 script job 'total'
 expect_refusal 126 'its saved copy is missing or damaged'
 
+# When recording, a tool whose copy is missing or damaged runs, and the log has the truth about it.
+digest=$(sha256sum < bin/total | cut -d ' ' -f 1)
+for spoil in true "cp edited approved/copies/$digest"; do
+  $spoil
+  rm -f ran
+  expect_exit 0 record -i approved ./job
+  [ -e ran ] || fail "a tool with a bad copy was refused in recording mode"
+  expect_text log "\"sha256\":\"$digest\",\"verdict\":\"bad_copy\",\"is_allowed\":true"
+  expect_exit 1 "$PROGRAM" report log
+  expect_text out 'total  # its saved copy is missing or damaged'
+done
+
 expect_exit 2 record --enforce ./job
 expect_exit 125 record --enforce -i nowhere ./job
