@@ -14,6 +14,17 @@ import ./wrapper
 claim never uses launch.replace except [stand_in.serve]
 claim never uses programs except [launch.replace, wrapper.run]
 
+// A run is just what the command line asked for.
+claim before wrapper.run(request) {
+  any cli.read<Action>(_, _, _, _, _) returned action {
+    action is :run(script, arguments, options)
+      and (request.mode == :enforcing) == options.enforce
+      and identical(request.inventory, options.inventory?.path())
+      and identical(request.log, options.log.path())
+      and request.command == ["{script.text()}"] + arguments.texts()
+  }
+}
+
 // Lists the tools that a script calls, and holds them to an approved inventory.
 type Action =
   | run(script: cli.Setting, arguments: cli.Rest, RunOptions)  // run a script, and log its calls

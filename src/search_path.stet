@@ -10,7 +10,13 @@ pub NotFound is Shown {
 }
 
 // The search path that this program was started with, or the C library's if there's none.
-pub fn current() -> Text { "{Env.get("PATH") else "/bin:/usr/bin"}" }
+pub fn current() -> Text {
+  claim any Env.get(name) returned value {
+    name == "PATH" and result == "{value else "/bin:/usr/bin"}"
+  }
+
+  "{Env.get("PATH") else "/bin:/usr/bin"}"
+}
 
 // An empty entry stands for the working folder.
 fn folders(search_path: Str) -> List<Text> {

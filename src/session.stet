@@ -37,7 +37,14 @@ const all_recorded_name = "all-recorded"
 
 // Fills the empty `folder`, and returns the entry to put on the script's search path.
 pub fn Session.install(self, folder: Path, tools: Set<Text>) -> Text {
-  io.save("{folder}/session.json", json.encode(self), durable: false)
+  // What's saved for the stand-ins means these very settings to any reader.
+  claim if succeeds {
+    any io.save(path, saved, _) returned _ {
+      identical(path, settings_path(folder)) and json.spells(saved, self)
+    }
+  }
+
+  io.save(settings_path(folder), json.encode(self), durable: false)
   io.save("{folder}/{all_recorded_name}", "", durable: false)
   entry: Text = "{io.real_path(folder)}/{links_name}"
   if entry.has(':') { fail UnusableFolder { path: entry } }
@@ -85,8 +92,19 @@ expect stand_in_at("/t/whichtools-stand-ins/sort")?.tool == "sort"
 expect stand_in_at("/usr/bin/whichtools") is none
 
 pub fn StandIn.load_session(self) -> Session {
-  json.decode<Session>(io.read("{@folder()}/session.json"))
+  // If the file has what `install` saved, these are the settings that it was given.
+  claim if succeeds {
+    any io.read(path, _) returned saved {
+      identical(path, settings_path(@folder())) and every settings: Session {
+        if json.spells(saved, settings) { result == settings }
+      }
+    }
+  }
+
+  json.decode<Session>(io.read(settings_path(@folder())))
 }
+
+fn settings_path(folder: Path) -> Path { "{folder}/session.json" }
 
 pub fn StandIn.mark_lost_record(self) {
   io.remove("{@folder()}/{all_recorded_name}", durable: false)

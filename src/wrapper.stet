@@ -4,7 +4,7 @@ import io
 import sockets { Signals }
 import unix { Process, SignalKind }
 import ./call_log { End, Ending, Start }
-import ./inventory
+import ./inventory { Inventory }
 import ./launch { Launch }
 import ./origin
 import ./policy { Mode }
@@ -23,6 +23,39 @@ pub data Request {
 
 // Runs the script behind stand-ins, and returns the code to exit with.
 pub fn run(request: Request) -> u8 {
+  // The log's first line has the settings that were asked for.
+  claim before call_log.create(log, logged) {
+    identical(log, request.log)
+      and logged.command == request.command
+      and was_asked_for(request, logged.mode, logged.inventory, logged.search_path)
+  }
+
+  // So do the stand-ins, and they write to that same log.
+  claim before Session.install(settings, _, _) {
+    was_asked_for(request, settings.mode, settings.inventory, settings.search_path)
+      and any io.real_path(log) returned absolute {
+        identical(log, request.log) and absolute == settings.log
+      }
+  }
+
+  // The search path and the inventory are read once, so the log and the stand-ins agree on them.
+  claim search_path.current.calls.size <= 1 and inventory.load.calls.size <= 1
+
+  // The script starts behind the stand-ins. When enforcing, it has nothing else to search.
+  claim before supervisor.start(script) {
+    [script.path] + script.arguments == request.command
+      and any Session.install(settings, _, _) returned stand_ins {
+        script.variables.last() is some((name, value))
+          and name == "PATH"
+          and value
+            == if request.mode == :enforcing {
+              stand_ins
+            } else {
+              "{stand_ins}:{settings.search_path}"
+            }
+      }
+  }
+
   // No approved tool is lost from sight: it has a stand-in, or else the log says that it's missing.
   claim before supervisor.start(_) {
     any call_log.create(_, logged) returned _ {
@@ -38,6 +71,19 @@ pub fn run(request: Request) -> u8 {
         }
       }
     }
+  }
+
+  // The log's last line says how the script ended, and what the run knows that it missed.
+  claim before call_log.append(log, record) {
+    identical(log, request.log)
+      and record is :end(end)
+      and supervisor.wait(_, _, _) returned Outcome {
+        ending: end.ending,
+        left_running: end.left_running,
+      }
+      and after supervisor.wait(_, _, _) returned _ {
+        session.has_lost_records(_) returned end.has_lost_records
+      }
   }
 
   // An enforcing run only succeeds if it began with all of its approved tools.
@@ -111,6 +157,15 @@ pub fn run(request: Request) -> u8 {
     }
     :exited(code) => code
     :killed(signal) => end_by_signal(signal)
+  }
+}
+
+spec fn was_asked_for(request: Request, mode: Mode, approved: Inventory?, searched: Text) -> Bool {
+  mode == request.mode and search_path.current() returned searched and match request.inventory {
+    some(asked) => any inventory.load(folder) returned loaded {
+      identical(folder, asked) and identical(approved, some(loaded))
+    }
+    none => approved is none
   }
 }
 
