@@ -24,9 +24,25 @@ pub fn digest(file: io.File) -> Digest {
 }
 
 pub fn are_equal(first: io.File, second: io.File) -> Bool {
+  // The answer is right, as long as neither file changes while they're compared.
+  claim never uses files except [files.read]
+  claim every one: List<u8> {
+    every other: List<u8> {
+      if succeeds and io.holds(first.name, one) and io.holds(second.name, other) {
+        result == (one == other)
+      }
+    }
+  }
+
   size = first.size()
   if second.size() != size { return false }
   for at in 0..size by piece_bytes {
+    invariant every one: List<u8> {
+      every other: List<u8> {
+        if io.holds(first.name, one) and io.holds(second.name, other) { one[..at] == other[..at] }
+      }
+    }
+
     count = min(piece_bytes, size - at)
     piece = first.read_exact(at, count) else return false
     if second.read_exact(at, count) != piece { return false }

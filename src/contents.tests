@@ -7,6 +7,12 @@ test "the digest is the one that sha256sum prints" {
   expect digest(io.open("a")) == "ba7816bf8f01cfea414140de5dae2223b00361a396177a9cb410ff61f20015ad"
 }
 
+test "the digest covers every piece of a large file" {
+  bytes = List.filled_by(each(0, piece_bytes, 40 * piece_bytes + 1), at => u8(at % 251))
+  io.save("a", bytes)
+  expect digest(io.open("a")) == codec.hex(sha256.sha256(bytes))
+}
+
 test "one different or extra byte is noticed in any piece" {
   var bytes = List.filled(2 * piece_bytes + 1, u8(7))
   io.save("a", bytes)

@@ -26,9 +26,7 @@ pub fn load(folder: Path) -> Inventory {
   Inventory { approvals: decode(io.read(list_path(folder))), folder: io.real_path(folder) }
 }
 
-pub fn Inventory.open_copy(self, digest: Digest) -> io.File {
-  io.open(copy_path(any_path(@folder), digest))
-}
+pub fn Inventory.path_of_copy(self, digest: Digest) -> Path { copy_path(any_path(@folder), digest) }
 
 // Saves a copy of the tool at `path`, and returns an approval of it to pass to `add`.
 pub fn save_copy(folder: Path, path: Str) -> Approval {
