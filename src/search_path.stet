@@ -25,11 +25,40 @@ fn folders(search_path: Str) -> List<Text> {
 
 // The files that a call of `name` could mean, in the order that they're tried.
 pub fn candidates(search_path: Str, name: Str) -> List<Text> {
-  folders(search_path).map(folder => "{folder.trim_suffix("/")}/{name}")
+  claim result.size == search_path.parts(':').size
+  claim every at, entry in search_path.parts(':') { result[at] == shell_file(entry, name) }
+
+  folders(search_path).map(folder => file_in(folder, name))
+}
+
+fn file_in(folder: Str, name: Str) -> Text { "{folder.trim_suffix("/")}/{name}" }
+
+// The file that a shell tries for one entry of the search path.
+spec fn shell_file(entry: [u8], name: [u8]) -> [u8] {
+  if entry.is_empty() {
+    "./".bytes + name
+  } else if entry.last() == '/' {
+    entry + name
+  } else {
+    entry + "/".bytes + name
+  }
+}
+
+// Whether that file was tried, with this answer to whether it can be run.
+spec fn was_tried(entry: [u8], name: [u8], can_run: Bool) -> Bool {
+  any is_runnable(file) returned answer { file == shell_file(entry, name) and answer == can_run }
 }
 
 // As in a shell, a file that can't be examined is passed over, whatever the reason.
 pub fn is_runnable(file: Str) -> Bool {
+  claim result
+    == ((any io.stat(path) returned found {
+      identical(path, any_path(file)) and found?.kind == :file
+    })
+      and any FileInfo.check_access(path, access) returned :done {
+        identical(path, any_path(file)) and access == :execute
+      })
+
   path = any_path(file)
   stat = io.stat(path) catch _ { return false }
   stat?.kind == :file and FileInfo.check_access(path, :execute) is :done
@@ -38,6 +67,20 @@ pub fn is_runnable(file: Str) -> Bool {
 // Returns the file that a call of `name` runs. Links aren't resolved, since a tool may look at the
 // path that it was started by.
 pub fn find(search_path: Str, name: Str) -> Text? {
+  // The choice is from the first entry, in the search path's own order, whose file can be run.
+  claim if result is some(chosen) {
+    entries = search_path.parts(':')
+    not name.has('/') and any at, entry in entries {
+      chosen == shell_file(entry, name)
+        and was_tried(entry, name, true)
+        and every earlier in 0..at { was_tried(entries[earlier], name, false) }
+    }
+  }
+
+  claim if result is none and not name.has('/') {
+    every entry in search_path.parts(':') { was_tried(entry, name, false) }
+  }
+
   if name.has('/') { return none }  // A shell never searches for such a name.
   first_runnable(candidates(search_path, name))
 }
@@ -63,10 +106,17 @@ fn first_runnable(files: [Text]) -> Text? {
 
 // Returns the name of every tool on the search path.
 pub fn tool_names(search_path: Str) -> Set<Text> {
+  // A name is only given if a shell would find it too.
+  claim if succeeds {
+    every name in result {
+      any entry in search_path.parts(':') { was_tried(entry, name, true) }
+    }
+  }
+
   var names = Set<Text>()
   for folder in folders(search_path) {
     for name in names_in(folder) {
-      if not names.has(name) and is_runnable("{folder}/{name}") { names.add(name) }
+      if not names.has(name) and is_runnable(file_in(folder, name)) { names.add(name) }
     }
   }
 
