@@ -20,6 +20,11 @@ pub fn current() -> Text {
 
 // An empty entry stands for the working folder.
 fn folders(search_path: Str) -> List<Text> {
+  claim result.size == search_path.parts(':').size
+  claim every at, entry in search_path.parts(':') {
+    result[at] == if entry.is_empty() { ".".bytes } else { entry }
+  }
+
   search_path.split(':').map(entry => if entry.is_empty() { "." } else { "{entry}" })
 }
 
@@ -113,14 +118,32 @@ pub fn tool_names(search_path: Str) -> Set<Text> {
     }
   }
 
+  // Every entry is listed, and each name there is given unless it can't be run.
+  claim if succeeds {
+    every folder in folders(search_path) { is_covered(folder, result) }
+  }
+
   var names = Set<Text>()
-  for folder in folders(search_path) {
-    for name in names_in(folder) {
+  for at, folder in folders(search_path) {
+    invariant every done in folders(search_path)[..at] { is_covered(done, names) }
+
+    spec earlier = names
+    listed = names_in(folder)
+    for index, name in listed {
+      invariant every known in earlier { names.has(known) }
+      invariant every done in listed[..index] { names.has(done) or was_tried(folder, done, false) }
+
       if not names.has(name) and is_runnable(file_in(folder, name)) { names.add(name) }
     }
   }
 
   names
+}
+
+spec fn is_covered(folder: Str, names: Set<Text>) -> Bool {
+  any names_in(opened) returned listed {
+    opened == folder and every name in listed { names.has(name) or was_tried(folder, name, false) }
+  }
 }
 
 // Search paths often list folders that are gone, or that belong to another user.

@@ -44,12 +44,26 @@ pub fn Session.install(self, folder: Path, tools: Set<Text>) -> Text {
     }
   }
 
+  // The entry's folder gets a link for each of the tools, and for nothing else.
+  claim if succeeds {
+    every tool in tools {
+      any file_details.make_hard_link(_, link) returned _ {
+        identical(link, link_path(result, tool))
+      }
+    }
+  }
+
+  claim if succeeds {
+    every file_details.make_hard_link(_, link) returned _ {
+      any tool in tools { identical(link, link_path(result, tool)) }
+    }
+  }
+
   io.save(settings_path(folder), json.encode(self), durable: false)
   io.save("{folder}/{all_recorded_name}", "", durable: false)
   entry: Text = "{io.real_path(folder)}/{links_name}"
   if entry.has(':') { fail UnusableFolder { path: entry } }
-  links = any_path(entry)
-  io.make_folders(links, durable: false)
+  io.make_folders(any_path(entry), durable: false)
 
   program: Path = "{folder}/program"
   copy_this_program(program)
@@ -58,15 +72,18 @@ pub fn Session.install(self, folder: Path, tools: Set<Text>) -> Text {
   if not search_path.is_runnable(program.display()) { fail UnusableFolder { path: entry } }
 
   for tool in tools {
-    file_details.make_hard_link(program, "{links}/{tool}") catch io.Error { reason: :invalid, .. } {
+    link = link_path(entry, tool)
+    file_details.make_hard_link(program, link) catch io.Error { reason: :invalid, .. } {
       // The copy has all the links that its file system allows.
       copy_this_program(program)
-      file_details.make_hard_link(program, "{links}/{tool}")
+      file_details.make_hard_link(program, link)
     }
   }
 
   entry
 }
+
+fn link_path(entry: Str, tool: Str) -> Path { "{any_path(entry)}/{tool}" }
 
 fn copy_this_program(to: Path) {
   io.copy_file(any_path(own_path()), to, durable: false)

@@ -73,6 +73,16 @@ pub fn run(request: Request) -> u8 {
     }
   }
 
+  // Any other name has a stand-in exactly if it's a tool on the search path. One too many would
+  // fool `command -v`, and one too few would go unseen.
+  claim before Session.install(settings, _, stand_ins) {
+    any search_path.tool_names(searched) returned listed {
+      searched == settings.search_path and every name: Text {
+        settings.inventory?.approvals.has(name) == true or stand_ins.has(name) == listed.has(name)
+      }
+    }
+  }
+
   // The log's last line says how the script ended, and what the run knows that it missed.
   claim before call_log.append(log, record) {
     identical(log, request.log)
@@ -192,9 +202,17 @@ fn survey(searched: Str, take listed: Set<Text>, approved: [Text]) -> Tools {
     result.missing.has(name) or (was_found(searched, name) and result.present.has(name))
   }
 
+  claim every name: Text {
+    approved.has(name) or result.present.has(name) == (old listed).has(name)
+  }
+
   var present = listed, missing = Set<Text>()
   for at, name in approved {
     invariant every tool in missing { approved.has(tool) and was_absent(searched, tool) }
+    invariant every tool: Text {
+      approved.has(tool) or present.has(tool) == (old listed).has(tool)
+    }
+
     invariant every tool in approved[..at] {
       missing.has(tool) or (was_found(searched, tool) and present.has(tool))
     }
