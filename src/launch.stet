@@ -25,6 +25,10 @@ pub fn CannotRun.exit_code(self) -> u8 {
 }
 
 pub fn start_child(program: Launch) -> exec.Child {
+  claim before exec.start(command, _) {
+    is_command_for(program, command, is_retry: exec.start called)
+  }
+
   var started = exec.start(program.command(), program.options())
   if started is :not_runnable {
     shell = program.through_shell()
@@ -40,10 +44,9 @@ pub fn start_child(program: Launch) -> exec.Child {
 
 // Turns this process into the program, and so only returns if that fails.
 pub fn replace(program: Launch) -> CannotRun {
-  // The command has the same path and arguments, or else has sh run those.
-  claim before Launch.command(given) {
-    (given.path == program.path and given.arguments == program.arguments)
-      or (given.path == "/bin/sh" and given.arguments == ["--", program.path] + program.arguments)
+  claim exec.replace called
+  claim before exec.replace(command, _) {
+    is_command_for(program, command, is_retry: exec.replace called)
   }
 
   var reason = exec.replace(program.command(), program.options())
@@ -53,6 +56,18 @@ pub fn replace(program: Launch) -> CannotRun {
   }
 
   CannotRun { path: program.path, reason }
+}
+
+// The first try has the program's own path and arguments, and a retry has sh run those. A command
+// has no words if the system can't take one of them, and then it never starts.
+spec fn is_command_for(program: Launch, command: Command, is_retry: Bool) -> Bool {
+  words = exec.argv_of(command)
+  skipped = if is_retry { 2 } else { 0 }
+  words.is_empty()
+    or (words.size == skipped + 1 + program.arguments.size
+      and (not is_retry or (words[0] == "/bin/sh" and words[1] == "--"))
+      and words[skipped] == program.path
+      and every at, argument in program.arguments { words[skipped + 1 + at] == argument })
 }
 
 // The kernel won't run a script that has no #! line, but shells and execvp hand it to sh.

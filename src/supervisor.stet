@@ -12,6 +12,8 @@ pub const watched: List<SignalKind> = [:chld, :term, :hup, :int, :quit, :usr1, :
 pub data Outcome { ending: Ending, left_running: Size }
 
 pub fn start(script: Launch) -> exec.Child {
+  claim before launch.start_child(program) { program == script }
+
   // A background job whose parent exits becomes our child, so that we can wait for it.
   if Exec.adopt_orphans() is :failed(reason) { fail CannotRun { path: script.path, reason } }
   launch.start_child(script)
