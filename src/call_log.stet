@@ -90,7 +90,16 @@ pub NotALog is Shown {
 }
 
 // A log is evidence, so this fails if there's already a file at `path`.
-pub fn create(path: Path, start: Start) { io.save_new_private(path, line_of(:start(start))) }
+pub fn create(path: Path, start: Start) {
+  claim never uses files except [io.save_new_private]
+  claim if succeeds {
+    any io.save_new_private(file, saved, _) returned _ {
+      identical(file, path) and saved == line_of(:start(start))
+    }
+  }
+
+  io.save_new_private(path, line_of(:start(start)))
+}
 
 // Writers take turns under a lock, and the record is on the disk when this returns. If one is
 // killed partway, the next starts on a new line.
@@ -98,6 +107,22 @@ pub fn create(path: Path, start: Start) { io.save_new_private(path, line_of(:sta
 // This fails if the log has been removed or emptied. A new file in its place wouldn't be private,
 // and no report would ever show its records.
 pub fn append(path: Path, record: Record) {
+  // The record is added in a single turn, as a line of its own, and then synced.
+  claim never uses files except [files.read, io.open_appender, io.Appender.add, io.Appender.sync]
+  claim io.open_appender.calls.size <= 1
+  claim if succeeds {
+    any io.Appender.sync(log) returned _ {
+      log.file.name == path.display()
+        and log.synced_size == log.size
+        and (log.added == "\n".bytes + line_of(record)
+          or log.added == line_of(record)
+            and ends_with_newline(log.file, log.size - log.added.size))
+    }
+  }
+
+  // It never begins a file, which would lack the permissions that `create` gives.
+  claim before io.Appender.add(log, _) { log.size > 0 }
+
   line = line_of(record)
   if not io.exists(path) { fail io.error(path, :missing) }
   var log = io.open_appender(path)
@@ -109,7 +134,36 @@ pub fn append(path: Path, record: Record) {
   log.sync()
 }
 
+spec fn ends_with_newline(file: io.File, size: Int) -> Bool {
+  any io.File.read_exact(read_from, at, _) returned last {
+    read_from.name == file.name and at == size - 1 and last == "\n".bytes
+  }
+}
+
 pub fn read(path: Path) -> Run {
+  // Each line that was read counts: as one call, as a launch failure, or else as damage.
+  claim if succeeds {
+    result.calls == decode.calls.filter_map(line => if line.result is some(some(:call(call))) {
+      call
+    } else {
+      none
+    })
+  }
+
+  claim if succeeds {
+    every decode(_) returned record {
+      match record {
+        some(:launch_failure(failure)) => result.launch_failures.has(failure.call)
+        none => not result.damaged_lines.is_empty()
+        else => true
+      }
+    }
+  }
+
+  claim if succeeds and result.end is some(end) {
+    any decode(_) returned record { record == Record.end(end) }
+  }
+
   var lines = io.reader(path)
   some(:start(start)) = decode(lines.read_line() else []) else fail NotALog { path: path.display() }
   var run = Run { start }, number = 1
@@ -126,11 +180,15 @@ pub fn read(path: Path) -> Run {
   run
 }
 
-fn line_of(record: Record) -> Text { "{encode(record)}\n" }
+fn line_of(record: Record) -> Text {
+  claim result.ends_with("\n") and decode(result.bytes[..result.size - 1]) == record
+
+  "{encode(record)}\n"
+}
 
 fn encode(record: Record) -> Text {
   claim decode(result) == record
-  tested claim not result.has('\n')
+  claim not result.has('\n')
 
   json.encode(record)
 }
