@@ -27,8 +27,20 @@ pub NotAsLogged is Shown {
 // Approves all of the tools that ran in a logged run, or none of them. Whoever asks for this has
 // read that run's report, so each tool has to be just as it was then.
 pub fn approve_run(folder: Path, log: Path) {
+  // What's approved is every tool that was allowed, with the digest that was logged, and no other.
+  claim before inventory.add(to, added) {
+    identical(to, folder) and any call_log.read(from) returned logged {
+      identical(from, log) and are_approvals_of(added, logged.calls)
+    }
+  }
+
+  claim if succeeds { inventory.add returned _ } else { inventory.add never returned _ }
+
   var approvals = Approvals()
-  for call in call_log.read(log).calls {
+  calls = call_log.read(log).calls
+  for at, call in calls {
+    invariant are_approvals_of(approvals, calls[..at])
+
     if not call.is_allowed { continue }
     if not approvals.has(call.tool) {
       path = call.path else fail search_path.NotFound { name: call.tool }
@@ -39,6 +51,17 @@ pub fn approve_run(folder: Path, log: Path) {
   }
 
   inventory.add(folder, approvals)
+}
+
+spec fn are_approvals_of(approvals: Approvals, calls: [call_log.Call]) -> Bool {
+  (every name, _ in approvals {
+    any call in calls { call.is_allowed and call.tool == name }
+  })
+    and every call in calls {
+      if call.is_allowed {
+        approvals.get(call.tool) is some(approval) and call.sha256 == approval.sha256
+      }
+    }
 }
 
 // Prints how each approved tool stands today, and returns whether all are as they were approved.

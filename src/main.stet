@@ -81,6 +81,12 @@ fn run(script: Str, arguments: [Text], options: RunOptions) -> u8 {
 }
 
 fn print_report(log: Path) -> u8 {
+  claim if succeeds {
+    any call_log.read(from) returned logged {
+      identical(from, log) and result == if report.is_clean(logged) { 0 } else { 1 }
+    }
+  }
+
   logged = call_log.read(log)
   io.with_stdout(write => write(report.render(logged)))
   if report.is_clean(logged) { 0 } else { 1 }

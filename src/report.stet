@@ -27,6 +27,19 @@ pub fn is_clean(run: Run) -> Bool {
   claim if result { run.end is not none and run.damaged_lines.is_empty() }
   claim if result { run.start.missing_tools.is_empty() }
 
+  // Nothing else keeps a run from being clean. With no inventory, a call only has to be allowed.
+  claim result
+    == (run.start.missing_tools.is_empty()
+      and run.damaged_lines.is_empty()
+      and run.launch_failures.is_empty()
+      and run.end is some(end)
+      and not end.has_lost_records
+      and end.left_running == 0
+      and (run.start.mode == :enforcing or end.new_tools.is_empty())
+      and every call in run.calls {
+        call.verdict == :approved or (run.start.inventory is none and call.is_allowed)
+      })
+
   gaps(run).is_empty()
     and run.launch_failures.is_empty()
     and not run.calls.any(call => is_finding(run, call))
