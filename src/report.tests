@@ -108,6 +108,21 @@ test "a missing tool is a gap and not an unused approval, even if the log has no
   expect not is_clean(run)
 }
 
+test "each call's line is indented one level more than its caller's" (choices: List<u8>) {
+  var calls = List<Call>(), depths = List<Int>()
+  for at, choice in choices {
+    parent = Int(choice) % (at + 1) - 1  // An earlier call, or -1 for the script.
+    calls.push(if parent < 0 { samples.call("t{at}") } else { samples.call("t{at}", "t{parent}") })
+    depths.push(if parent < 0 { 1 } else { depths[parent] + 1 })
+  }
+
+  lines = tree(run_of(calls, []))
+  for at, depth in depths {
+    indents = lines.filter_map(line => line.strip_suffix("─ t{at}")?.char_count())
+    expect indents == [3 * depth - 2]
+  }
+}
+
 test "whatever a log holds, its report has no control codes" (run: Run) {
   expect render(run).chars.all(c => c == '\n' or not c.is_unsafe_to_print())
   expect tree(run).size == run.calls.size + 1
