@@ -43,6 +43,18 @@ test "a record that was cut short is reported, and spoils no other" {
     == Run { start: samples.start(), calls: [samples.call("cut")], damaged_lines: [2] }
 }
 
+test "on a sound disk, writers at the same time all succeed, even after a torn record" {
+  create("log", samples.start())
+  is_torn = each(false, true)
+  if is_torn { io.open_to_write("log").add("\{") }
+  calls = ["cut", "sort", "wc"].map(tool => samples.call(tool))
+  _ = simulate(only: [], () => tasks.map(calls, call => append("log", :call(call))))
+
+  run = read("log")
+  expect run.calls.sorted_by(call => call.tool) == calls
+  expect run.damaged_lines == if is_torn { [2] } else { [] }
+}
+
 test "writers at the same time each leave one record, even on a failing disk" {
   create("log", samples.start())
   calls = ["sort", "cut", "wc"].map(tool => samples.call(tool))
