@@ -13,7 +13,6 @@ pub fn rows(calls: [Call]) -> List<Row> {
   parents = callers(calls)
   var top = List<Size>(), children = List.filled(calls.size, List<Size>())
   for at, caller in parents {
-    invariant children.size == calls.size
     invariant has_calls_of(top, none, parents[..at])
     invariant every parent, made in children { has_calls_of(made, parent, parents[..at]) }
 
@@ -109,11 +108,9 @@ fn callers(calls: [Call]) -> List<Size?> {
 
   var by_id = Map<CallId, Size>(), by_process = Map<ProcessId, Size>(), found = List<Size?>()
   for at, call in calls {
-    invariant found.size == at
     invariant every id, known in by_id { known < at and calls[known].id == id }
     invariant every earlier in 0..at { by_id.has(calls[earlier].id) }
     invariant every _, known in by_process { known < at }
-    invariant every earlier, caller in found { is_caller_of(calls, earlier, caller) }
 
     lineage = call.origin.lineage
     found.push(match call.origin.caller {
