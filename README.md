@@ -56,30 +56,68 @@ edit the log or the inventory. Only a tool's own file is checked, and not the li
 loads. A file that's swapped in the instant before the exec goes unnoticed.
 
 **A call of a name that's neither approved nor on the search path leaves no trace.** It has no
-stand-in, so it isn't logged or reported, and a script that ignores its failure still passes.
+stand-in, so it isn't logged or reported, and a script that ignores its failure still passes. Nor
+does a stand-in that's killed before it begins its record, though its tool hasn't run either.
 
 ## What's proved, and what's tested
 
-Proved:
-- A stand-in only launches the file that the search of the original path returned, with the
-  arguments that it read. Of a list of candidates, the first that can be run is chosen.
-- In enforcing mode, it only launches a file whose digest is approved under that tool's name, and
-  for which the comparison with a saved copy succeeded.
-- It only launches a tool once a record of that name, path and arguments has been added to the log.
-- A record's JSON reads back as the same record.
-- Before the script starts, each approved tool has been searched for. If it was found, it's among
-  those to get a stand-in. If not, it's left out of them, and logged as missing.
-- With a tool logged as missing, the exit code that's chosen at an enforcing run's end is never 0.
-- An approval is counted as unused exactly when its tool wasn't missing and no recorded call names
-  it. A run with an inventory isn't judged clean if a call failed its check or a tool was missing,
-  and no run is if its log is damaged or unfinished.
+The proofs are about what whichtools asks of the system, and what it does with the answers. Each
+covers one process, so whatever passes from one process to another is only tested.
 
-Only tested:
-- Turning PATH into candidates, telling which can be run, and opening, hashing and comparing files.
-- That stand-ins are made and get their run's settings, and that arguments, streams, variables and
-  signals reach the real tool intact. Scripts compare real runs with and without the stand-ins.
-- That simultaneous calls each leave one intact line: with 300 real processes, and in a simulation
-  with a failing disk.
-- That approvals survive a kill, a power cut and another change at the same time.
-- The call tree, the report's text, the warnings, the exact exit codes, and the wait for
-  background jobs.
+**Settings**
+- Proved: The mode, inventory and log on the command line, and the PATH that `run` was given, are
+  those in the log's first line and in the settings that it saves for the stand-ins. A stand-in that
+  reads those settings back uses them. The script starts with the stand-ins first on its PATH, and
+  alone there when enforcing.
+- Only tested: parsing the command line, loading the inventory, that a stand-in knows its own name
+  and its run's folder, and that variables reach the script.
+
+**Which tool runs**
+- Proved: A stand-in only launches the file from the first entry of the original PATH that has a
+  regular, executable file of that name. It passes the arguments that it got, byte for byte, and
+  only hands them to `sh` on a second try.
+- Only tested: that a real shell chooses the same file, and that argv[0], streams, variables and
+  signals arrive intact. Scripts compare real runs with and without the stand-ins.
+
+**Enforcing**
+- Proved: A tool is only launched if its digest is approved under its name, and that same file was
+  compared with the inventory's copy for that digest. The comparison is right if neither file
+  changes during it. An allowed call is launched, unless it's nested too deep or, when enforcing,
+  its tool seems to have just changed.
+- Only tested: working out the digest, where copies are kept, and noticing an edit made while the
+  call waits for the log.
+
+**Records**
+- Proved: Before a tool is launched, its call has exactly one record, added to the run's log as a
+  line of its own and synced. In either mode, the record has the path that was found and the digest
+  and verdict of its check. If the tool doesn't start, the log says so, or else the stand-in tries
+  to mark the run as having lost a record. A record reads back as it was written.
+- Only tested: the lock that keeps simultaneous calls apart, with 300 real processes and in
+  simulations with a failing disk. That the log is private, and that the mark reaches the report.
+
+**Stand-ins**
+- Proved: An approved tool gets a link if the search found it, and is otherwise logged as missing.
+  Any other name gets one exactly if a listing of PATH's folders showed it and it can be run.
+- Only tested: listing a folder, and that the links work.
+
+**Exit code of `run`**
+- Proved: Unless whichtools itself fails, it's the script's own, except that an enforcing run may
+  give 126 for 0. An enforcing run only gives 0 if no approved tool was missing, and its log has no
+  refusal, launch failure, damaged line or lost record.
+- Only tested: learning how the script ended, the wait for background jobs, and the codes for
+  whichtools' own failures.
+
+**The report**
+- Proved: Each line that reads as a call is kept, in order, and has one row in the tree, under its
+  caller. A call that inherited the id of the script or of an earlier call has that caller. An
+  approval is unused exactly when its tool wasn't missing and no call names it. `report` exits with
+  0 only if the log has none of the gaps that it can record, and every call started and passed any
+  inventory.
+- Only tested: splitting the log into lines, finding the caller after the environment was cleared,
+  noticing new tools, and all of the text.
+
+**Approving**
+- Proved: `approve-run` asks for just the tools whose calls were allowed, each with the digest that
+  was logged, or else for none.
+- Only tested: `approve`, `revoke` and `check`. That approvals survive a kill, a power cut and
+  another change at the same time.
