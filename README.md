@@ -65,10 +65,10 @@ The proofs are about what whichtools asks of the system, and what it does with t
 covers one process, so whatever passes from one process to another is only tested.
 
 **Settings**
-- Proved: The mode, inventory and log on the command line, and the PATH that `run` was given, are
-  those in the log's first line and in the settings that it saves for the stand-ins. A stand-in that
-  reads those settings back uses them. The script starts with the stand-ins first on its PATH, and
-  alone there when enforcing.
+- Proved: The log's first line and the settings saved for the stand-ins have the mode and inventory
+  from the command line, and the PATH that `run` was given. Those settings name the log that was
+  asked for, and a stand-in that reads them back uses them. The script is started with the stand-ins
+  first on its PATH, and alone there when enforcing.
 - Only tested: parsing the command line, loading the inventory, that a stand-in knows its own name
   and its run's folder, and that variables reach the script.
 
@@ -81,9 +81,9 @@ covers one process, so whatever passes from one process to another is only teste
 
 **Enforcing**
 - Proved: A tool is only launched if its digest is approved under its name, and that same file was
-  compared with the inventory's copy for that digest. The comparison is right if neither file
-  changes during it. An allowed call is launched, unless it's nested too deep or, when enforcing,
-  its tool seems to have just changed.
+  found equal to the inventory's copy for that digest. The comparison is right if neither file
+  changes during it. An allowed call that has been recorded is launched, unless it's nested too
+  deep, its tool seems to have just changed, or whichtools itself fails.
 - Only tested: working out the digest, where copies are kept, and noticing an edit made while the
   call waits for the log.
 
@@ -97,7 +97,8 @@ covers one process, so whatever passes from one process to another is only teste
 
 **Stand-ins**
 - Proved: An approved tool gets a link if the search found it, and is otherwise logged as missing.
-  Any other name gets one exactly if a listing of PATH's folders showed it and it can be run.
+  Any other name only gets one if it can be run from a folder of PATH, and always does if that
+  folder's listing showed it.
 - Only tested: listing a folder, and that the links work.
 
 **Exit code of `run`**
@@ -117,7 +118,7 @@ covers one process, so whatever passes from one process to another is only teste
   noticing new tools, and all of the text.
 
 **Approving**
-- Proved: `approve-run` asks for just the tools whose calls were allowed, each with the digest that
-  was logged, or else for none.
-- Only tested: `approve`, `revoke` and `check`. That approvals survive a kill, a power cut and
-  another change at the same time.
+- Proved: `approve-run` hands the inventory just the tools whose calls were allowed, each with the
+  digest that was logged, or else hands it none.
+- Only tested: saving approvals and copies, `approve`, `revoke` and `check`. That approvals survive
+  a kill, a power cut and another change at the same time.

@@ -97,6 +97,10 @@ fn main() -> u8 {
   claim every wrapper.run(_) returned code { result == code }
   claim if wrapper.run failed _ { result != 0 }
 
+  // The same goes for a report.
+  claim every print_report(_) returned code { result == code }
+  claim if print_report failed _ { result != 0 }
+
   own = session.own_stand_in() catch e { return io.report(own_failure_code, "whichtools: {e}") }
   if own is some(link) { return stand_in.run(link) }
 
