@@ -69,3 +69,10 @@ test "writers at the same time each leave one record, even on a failing disk" {
     expect if were_written[at] { copies == 1 } else { copies <= 1 }
   }
 }
+
+test "a second start or end is damage, and doesn't take the first one's place" {
+  end = End { at: Moment.epoch(), ending: :exited(3), left_running: 0, new_tools: [] }
+  extra = each(Record.start(samples.start()), Record.end(End { ..end, ending: :exited(0) }))
+  io.save("log", line_of(:start(samples.start())) + line_of(:end(end)) + line_of(extra))
+  expect read("log") == Run { start: samples.start(), end, damaged_lines: [3] }
+}

@@ -39,6 +39,25 @@ for job in '(ulimit -f 0; total) | cat' '(ulimit -n 4; total) | cat' \
   done
 done
 
+# The next run removes this one's log and takes its name, as overlapping cron jobs might.
+mkfifo paused resumed
+script job 'uname | cat; echo > paused; read -r _ < resumed; total; true'
+(code=0; record --enforce -i approved ./job 2> first_err || code=$?; echo $code > first_code) &
+read -r _ < paused
+record /bin/true
+cp log second_log
+echo > resumed
+wait
+expect_text first_code 125
+[ ! -e ran ] || fail "a tool ran though its run's log was gone"
+cmp log second_log
+
+# The script saves its own output under the log's name.
+script job 'echo figures > log; total; true'
+expect_exit 125 record ./job
+[ ! -e ran ] || fail "a tool ran though its run's log was overwritten"
+[ "$(cat log)" = figures ] || fail "records were added to another file: $(cat log)"
+
 # This is what a stand-in leaves if it's killed as it writes.
 script job 'printf "{\"record\":\"call\"," >> log; cat < /dev/null'
 expect_exit 126 record --enforce -i approved ./job
