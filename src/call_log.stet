@@ -89,6 +89,10 @@ pub NotALog is Shown {
   fn text(self) -> LogLine { "{@path} doesn't begin with the start of a run" }
 }
 
+// How this run's log begins. That includes the time to the microsecond, which tells it from any
+// other file. The whole first line can be too long to read at every call.
+pub fn Start.heading(self) -> Text { line_of(:start(self)).first_bytes(100) }
+
 // A log is evidence, so this fails if there's already a file at `path`.
 pub fn create(path: Path, start: Start) {
   claim never uses files except [io.save_new_private]
@@ -106,7 +110,7 @@ pub fn create(path: Path, start: Start) {
 //
 // This fails if the log has been removed or emptied. A new file in its place wouldn't be private,
 // and no report would ever show its records.
-pub fn append(path: Path, record: Record) {
+pub fn append(path: Path, heading: Str, record: Record) {
   // The record is added in a single turn, as a line of its own, and then synced.
   claim never uses files except [files.read, io.open_appender, io.Appender.add, io.Appender.sync]
   claim io.open_appender.calls.size <= 1
@@ -122,6 +126,13 @@ pub fn append(path: Path, record: Record) {
 
   // It never begins a file, which would lack the permissions that `create` gives.
   claim before io.Appender.add(log, _) { log.size > 0 }
+
+  // Nor does it add to another run's log, or to any other file that has taken the name.
+  claim before io.Appender.add(log, _) {
+    any io.File.read_exact(file, at, _) returned first {
+      file.name == log.file.name and at == 0 and first == heading.bytes
+    }
+  }
 
   line = line_of(record)
   if not io.exists(path) { fail io.error(path, :missing) }
@@ -141,7 +152,7 @@ spec fn ends_with_newline(file: io.File, size: Int) -> Bool {
 }
 
 pub fn read(path: Path) -> Run {
-  // Each line that was read counts: as one call, as a launch failure, or else as damage.
+  // Each line that was read counts: as one call, a launch failure or the end, or else as damage.
   claim if succeeds {
     result.calls == decode.calls.filter_map(line => if line.result is some(some(:call(call))) {
       call
@@ -154,6 +165,7 @@ pub fn read(path: Path) -> Run {
     every decode(_) returned record {
       match record {
         some(:launch_failure(failure)) => result.launch_failures.has(failure.call)
+        some(:end(end)) => result.end == end or not result.damaged_lines.is_empty()
         none => not result.damaged_lines.is_empty()
         else => true
       }

@@ -5,9 +5,11 @@ import ./samples
 
 with Fs, Disk, FileInfo, FileControl = FakeDisk.new()
 
+fn own_heading() -> Text { samples.start().heading() }
+
 test "any calls are read back as they were written" (calls: List<Call>) {
   create("log", samples.start())
-  for call in calls { append("log", :call(call)) }
+  for call in calls { append("log", own_heading(), :call(call)) }
   expect read("log") == Run { start: samples.start(), calls }
 }
 
@@ -19,17 +21,28 @@ test "an earlier log isn't overwritten, and another file isn't taken for a log" 
 
 test "a log that was removed or emptied takes no more records" {
   record = Record.call(samples.call("sort"))
-  expect append("log", record) fails io.Error { reason: :missing, .. }
+  expect append("log", own_heading(), record) fails io.Error { reason: :missing, .. }
   expect not io.exists("log")
 
   io.save("log", "")
-  expect append("log", record) fails io.Error { reason: :changed, .. }
+  expect append("log", own_heading(), record) fails io.Error { reason: :changed, .. }
   expect io.read("log").is_empty()
+}
+
+test "a log takes no records from a run that began at another moment" (start: Start) {
+  own = Start { ..start, at: Clock.now() }
+  other = Start { ..own, at: own.at + each(1us, 1s, 24h) }
+  create("log", own)
+  record = Record.call(samples.call("sort"))
+  expect append("log", other.heading(), record) fails io.Error { reason: :changed, .. }
+
+  append("log", own.heading(), record)
+  expect read("log") == Run { start: own, calls: [samples.call("sort")] }
 }
 
 test "a record that was added survives a power cut" {
   create("log", samples.start())
-  append("log", :call(samples.call("sort")))
+  append("log", own_heading(), :call(samples.call("sort")))
   Disk.restart(each(0..9))
   expect read("log") == Run { start: samples.start(), calls: [samples.call("sort")] }
 }
@@ -38,7 +51,7 @@ test "a record that was cut short is reported, and spoils no other" {
   create("log", samples.start())
   torn = encode(:call(samples.call("sort")))
   io.open_to_write("log").add(torn.bytes[..each(1..torn.size)])
-  append("log", :call(samples.call("cut")))
+  append("log", own_heading(), :call(samples.call("cut")))
   expect read("log")
     == Run { start: samples.start(), calls: [samples.call("cut")], damaged_lines: [2] }
 }
@@ -48,7 +61,7 @@ test "on a sound disk, writers at the same time all succeed, even after a torn r
   is_torn = each(false, true)
   if is_torn { io.open_to_write("log").add("\{") }
   calls = ["cut", "sort", "wc"].map(tool => samples.call(tool))
-  _ = simulate(only: [], () => tasks.map(calls, call => append("log", :call(call))))
+  _ = simulate(only: [], () => tasks.map(calls, call => append("log", own_heading(), :call(call))))
 
   run = read("log")
   expect run.calls.sorted_by(call => call.tool) == calls
@@ -59,7 +72,7 @@ test "writers at the same time each leave one record, even on a failing disk" {
   create("log", samples.start())
   calls = ["sort", "cut", "wc"].map(tool => samples.call(tool))
   were_written = simulate(() => tasks.map(calls, call => {
-    append("log", :call(call)) catch _ { return false }
+    append("log", own_heading(), :call(call)) catch _ { return false }
     true
   }))
 

@@ -17,6 +17,7 @@ pub data Session is Json {
   mode: Mode,
   inventory: Inventory?,
   log: Text,  // absolute, since the script may change its folder
+  log_heading: Text,
   wrapper_pid: Int,
 }
 

@@ -66,7 +66,7 @@ fn serve(run: Session, stand_in: StandIn, arguments: [Text]) -> u8 {
 
   // The log already says what is about to run.
   claim before launch.replace(program) {
-    any call_log.append(_, record) returned _ {
+    any call_log.append(_, _, record) returned _ {
       record is :call(logged)
         and logged.is_allowed
         and logged.tool == stand_in.tool
@@ -76,13 +76,14 @@ fn serve(run: Session, stand_in: StandIn, arguments: [Text]) -> u8 {
   }
 
   // A call has one record, in its run's log. Only a launch failure can follow it.
-  claim before call_log.append(log, record) {
+  claim before call_log.append(log, heading, record) {
     identical(log, any_path(run.log))
+      and heading == run.log_heading
       and if call_log.append called { record is :launch_failure(_) } else { record is :call(_) }
   }
 
   // In either mode, the record says just what was asked for, found and decided.
-  claim before call_log.append(_, record) {
+  claim before call_log.append(_, _, record) {
     if record is :call(logged) {
       logged.tool == stand_in.tool
         and logged.arguments == arguments
@@ -126,18 +127,17 @@ fn serve(run: Session, stand_in: StandIn, arguments: [Text]) -> u8 {
     origin: origin.of_this_process(run.wrapper_pid),
   }
 
-  log = any_path(run.log)
-  call_log.append(log, :call(call))
+  call_log.append(any_path(run.log), run.log_heading, :call(call))
   file = real else return refuse(launch.not_found_code, call)
   if not call.is_allowed { return refuse(launch.cannot_run_code, call) }
 
   if origin.depth() > max_depth {
-    return abandon(launch.cannot_run_code, log, call, "calls are nested over {max_depth} deep")
+    return abandon(launch.cannot_run_code, run, call, "calls are nested over {max_depth} deep")
   }
 
   // The wait for the log may have been long enough for an upgrade to replace the tool.
   if run.mode == :enforcing and version_of(file) != checked_version {
-    return abandon(launch.cannot_run_code, log, call, "it changed just after its check")
+    return abandon(launch.cannot_run_code, run, call, "it changed just after its check")
   }
 
   failure = launch.replace(Launch {
@@ -147,16 +147,16 @@ fn serve(run: Session, stand_in: StandIn, arguments: [Text]) -> u8 {
     variables: origin.variables(call.id),
   })
 
-  abandon(failure.exit_code(), log, call, "{failure.reason}")
+  abandon(failure.exit_code(), run, call, "{failure.reason}")
 }
 
 spec fn has_logged_refusal() -> Bool {
-  any call_log.append(_, record) returned _ { record is :call(logged) and not logged.is_allowed }
+  any call_log.append(_, _, record) returned _ { record is :call(logged) and not logged.is_allowed }
 }
 
 spec fn has_logged_launch_failure() -> Bool {
-  any call_log.append(_, first) returned _ {
-    any call_log.append(_, second) returned _ {
+  any call_log.append(_, _, first) returned _ {
+    any call_log.append(_, _, second) returned _ {
       first is :call(logged) and second is :launch_failure(failure) and failure.call == logged.id
     }
   }
@@ -169,8 +169,9 @@ spec fn has_seen_two_versions() -> Bool {
 }
 
 // Corrects the log, which says that the call was allowed, when its tool doesn't start after all.
-fn abandon(code: u8, log: Path, call: Call, reason: Str) -> u8 {
-  call_log.append(log, :launch_failure(LaunchFailure { call: call.id, reason }))
+fn abandon(code: u8, run: Session, call: Call, reason: Str) -> u8 {
+  failure = LaunchFailure { call: call.id, reason }
+  call_log.append(any_path(run.log), run.log_heading, :launch_failure(failure))
   io.report(code, "whichtools: can't run {call.tool}: {system.unquoted_line(reason)}")
 }
 

@@ -33,6 +33,7 @@ pub fn run(request: Request) -> u8 {
   // So do the stand-ins, and they write to that same log.
   claim before Session.install(settings, _, _) {
     was_asked_for(request, settings.mode, settings.inventory, settings.search_path)
+      and is_own_heading(settings.log_heading)
       and any io.real_path(log) returned absolute {
         identical(log, request.log) and absolute == settings.log
       }
@@ -84,8 +85,9 @@ pub fn run(request: Request) -> u8 {
   }
 
   // The log's last line says how the script ended, and what the run knows that it missed.
-  claim before call_log.append(log, record) {
+  claim before call_log.append(log, heading, record) {
     identical(log, request.log)
+      and is_own_heading(heading)
       and record is :end(end)
       and supervisor.wait(_, _, _) returned Outcome {
         ending: end.ending,
@@ -101,11 +103,15 @@ pub fn run(request: Request) -> u8 {
     any call_log.create(_, logged) returned _ { logged.missing_tools.is_empty() }
   }
 
-  // And only if its log, as it stands once the script has ended, shows that every call ran.
+  // And only if its own log, as it stands once the script has ended, shows that every call ran.
   claim if succeeds and result == 0 and request.mode == :enforcing {
-    after supervisor.wait(_, _, _) returned _ {
-      any call_log.read(log) returned logged {
-        identical(log, request.log) and logged.ran_every_call()
+    any call_log.create(_, own) returned _ {
+      after supervisor.wait(_, _, _) returned _ {
+        any call_log.read(log) returned logged {
+          identical(log, request.log)
+            and logged.start.heading() == own.heading()
+            and logged.ran_every_call()
+        }
       }
     }
   }
@@ -155,7 +161,7 @@ pub fn run(request: Request) -> u8 {
         has_lost_records: session.has_lost_records(folder),
       }
 
-      call_log.append(request.log, :end(end))
+      call_log.append(request.log, start.heading(), :end(end))
       ending
     }),
   )
@@ -177,6 +183,10 @@ spec fn was_asked_for(request: Request, mode: Mode, approved: Inventory?, search
     }
     none => approved is none
   }
+}
+
+spec fn is_own_heading(heading: Str) -> Bool {
+  any call_log.create(_, start) returned _ { start.heading() == heading }
 }
 
 spec fn was_found(searched: Str, name: Str) -> Bool {
@@ -230,6 +240,7 @@ fn start_script(start: Start, log: Path, folder: Path, tools: Set<Text>) -> exec
     mode: start.mode,
     inventory: start.inventory,
     log: io.real_path(log),
+    log_heading: start.heading(),
     wrapper_pid: Process.pid(),
   }.install(folder, tools)
 
