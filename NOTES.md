@@ -30,8 +30,8 @@
 - A log that doesn't say which tools were missing is reported as having none.
 - A log holds one run, and is never overwritten. Only its owner can read it, since arguments may be
   secret. In it, a byte that isn't UTF-8 is written as the code point U+10FE00 plus that byte.
-- If the log is removed or emptied during a run, later calls can't be recorded and so don't run, and
-  `run` exits with 125.
+- If the log is removed, overwritten or replaced by another file during a run, later calls can't be
+  recorded and so don't run, and `run` exits with 125. A second start or end in a log is damage.
 - If a call couldn't be recorded, or the stand-ins' folder was removed during the run, the report
   names that as a gap, without saying which calls. A log that doesn't say is reported as having no
   such gap. Like a damaged line in the log, it keeps an enforcing run from exiting with 0.

@@ -108,8 +108,8 @@ pub fn create(path: Path, start: Start) {
 // Writers take turns under a lock, and the record is on the disk when this returns. If one is
 // killed partway, the next starts on a new line.
 //
-// This fails if the log has been removed or emptied. A new file in its place wouldn't be private,
-// and no report would ever show its records.
+// This fails unless the file at `path` begins with the run's `heading`. Another in its place might
+// not be private, and the run's report would never show its records.
 pub fn append(path: Path, heading: Str, record: Record) {
   // The record is added in a single turn, as a line of its own, and then synced.
   claim never uses files except [files.read, io.open_appender, io.Appender.add, io.Appender.sync]
@@ -140,6 +140,7 @@ pub fn append(path: Path, heading: Str, record: Record) {
 
   // If the log was removed during the wait for the lock, an empty one has just been made.
   if log.size == 0 { fail io.error(path, :changed) }
+  if log.file.read_exact(0, heading.size) != heading.bytes { fail io.error(path, :changed) }
   if log.file.read_exact(log.size - 1, 1) != "\n".bytes { log.add("\n") }
   log.add(line)
   log.sync()
@@ -184,8 +185,8 @@ pub fn read(path: Path) -> Run {
     match decode(line) {
       some(:call(call)) => run.calls.push(call)
       some(:launch_failure(failure)) => run.launch_failures[failure.call] = failure.reason
-      some(:end(end)) => run.end = end
-      some(:start(_)) | none => run.damaged_lines.push(number)
+      some(:end(end)) if run.end is none => run.end = end
+      some(:start(_) | :end(_)) | none => run.damaged_lines.push(number)
     }
   })
 

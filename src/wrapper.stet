@@ -168,7 +168,7 @@ pub fn run(request: Request) -> u8 {
 
   match script_ending {
     :exited(0) if request.mode == :enforcing => {
-      code = code_for_refusals(request.log)
+      code = code_for_refusals(request.log, start.heading())
       if tools.missing.is_empty() { code } else { launch.cannot_run_code }
     }
     :exited(code) => code
@@ -267,14 +267,17 @@ fn path_for_script(start: Start, stand_ins: Str) -> Text {
 
 // A script often doesn't notice that a call was refused, as in the middle of a pipeline. Its output
 // is then incomplete, so the run mustn't look like a success.
-fn code_for_refusals(log: Path) -> u8 {
+fn code_for_refusals(log: Path, heading: Str) -> u8 {
   claim if succeeds {
     any call_log.read(from) returned logged {
-      identical(from, log) and result == if logged.ran_every_call() { 0 } else { 126 }
+      identical(from, log)
+        and logged.start.heading() == heading
+        and result == if logged.ran_every_call() { 0 } else { 126 }
     }
   }
 
   logged = call_log.read(log)
+  if logged.start.heading() != heading { fail io.error(log, :changed) }
   refusals = logged.calls.count(call => not call.is_allowed) + logged.launch_failures.size
   if refusals > 0 {
     return io.report(
