@@ -35,6 +35,9 @@
 - If a call couldn't be recorded, or the stand-ins' folder was removed during the run, the report
   names that as a gap, without saying which calls. A log that doesn't say is reported as having no
   such gap. Like a damaged line in the log, it keeps an enforcing run from exiting with 0.
+- Inside a run, every command of whichtools checks, logs and approves the real tool behind a
+  stand-in. A call that an inner run allows goes on to the outer one, which records it too. If the
+  outer run refuses it, only the outer run's log and exit code say so.
 - A run and its report use the approvals as they stood when the run began.
 - When enforcing, the stand-ins are the script's whole PATH, so a tool that's installed during the
   run isn't found. When recording, the original PATH follows them, and the report names such a tool.

@@ -4,16 +4,21 @@ import ./inspection
 import ./quoting { quote }
 import ./inventory { Approvals }
 import ./search_path
+import ./session
 
 // Approves all of the named tools as they are now, or none of them.
 pub fn approve(folder: Path, names: [Text]) {
   var approvals = Approvals()
   for name in names {
-    path = search_path.find(search_path.current(), name) else fail search_path.NotFound { name }
+    path = find_tool(name) else fail search_path.NotFound { name }
     approvals[name] = inventory.save_copy(folder, path)
   }
 
   inventory.add(folder, approvals)
+}
+
+fn find_tool(name: Str) -> Text? {
+  session.tool_behind(search_path.find(search_path.current(), name))
 }
 
 pub data NotAsLogged { name: Text }
@@ -69,7 +74,7 @@ pub fn check(folder: Path) -> Bool {
   approved = inventory.load(folder)
   var all_match = true
   for name in approved.approvals.keys().sorted() {
-    path = search_path.find(search_path.current(), name)
+    path = find_tool(name)
     verdict = inspection.inspect(approved, name, path).verdict
     Console.print("{quote(name)}: {verdict.label}")
     if verdict != :approved { all_match = false }

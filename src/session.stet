@@ -109,6 +109,30 @@ fn stand_in_at(path: Str) -> StandIn? {
 expect stand_in_at("/t/whichtools-stand-ins/sort")?.tool == "sort"
 expect stand_in_at("/usr/bin/whichtools") is none
 
+// The search path of a script that's under whichtools leads to stand-ins. This returns the tool
+// that running `found` would reach in the end, or none if there isn't one.
+pub fn tool_behind(found: Text?) -> Text? {
+  claim if succeeds and result is some(tool) { stand_in_of(tool) returned none }
+  claim if succeeds and stand_in_of never returned some(_) { result == found }
+  claim if succeeds and found is none { result is none }
+
+  var file: Text = try found, passed = Set<Text>()
+  while stand_in_of(file) is some(link) {
+    if passed.has(link.path) { return none }
+    passed.add(link.path)
+    file = try search_path.find(link.load_session().search_path, link.tool)
+  }
+
+  file
+}
+
+// A tool can be runnable and yet have no real path, as when a folder above the working one is
+// private.
+fn stand_in_of(file: Str) -> StandIn? {
+  path: Text = io.real_path(any_path(file)) catch _ { file }
+  stand_in_at(path)
+}
+
 pub fn StandIn.load_session(self) -> Session {
   // If the file has what `install` saved, these are the settings that it was given.
   claim if succeeds {

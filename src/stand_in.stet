@@ -54,12 +54,12 @@ fn serve(run: Session, stand_in: StandIn, arguments: [Text]) -> u8 {
     }
   }
 
-  // In enforcing mode, that very file has passed its check.
+  // In enforcing mode, the tool that this file leads to has passed its check.
   claim before launch.replace(program) {
     run.mode == :recording or any inspection.inspect(approved, name, path) returned found {
       identical(approved, run.inventory)
         and name == stand_in.tool
-        and path == program.path
+        and leads_to(program.path, path)
         and found.verdict == :approved
     }
   }
@@ -70,7 +70,7 @@ fn serve(run: Session, stand_in: StandIn, arguments: [Text]) -> u8 {
       record is :call(logged)
         and logged.is_allowed
         and logged.tool == stand_in.tool
-        and logged.path == program.path
+        and leads_to(program.path, logged.path)
         and logged.arguments == program.arguments
     }
   }
@@ -89,7 +89,7 @@ fn serve(run: Session, stand_in: StandIn, arguments: [Text]) -> u8 {
         and logged.arguments == arguments
         and logged.is_allowed == policy.allows(run.mode, logged.verdict)
         and (any search_path.find(searched, name) returned found {
-          searched == run.search_path and name == logged.tool and found == logged.path
+          searched == run.search_path and name == logged.tool and leads_to(found, logged.path)
         })
         and any inspection.inspect(approved, name, path) returned found {
           identical(approved, run.inventory)
@@ -112,7 +112,11 @@ fn serve(run: Session, stand_in: StandIn, arguments: [Text]) -> u8 {
   }
 
   tool = stand_in.tool
-  real = search_path.find(run.search_path, tool)
+
+  // Inside another run, the choice is that run's stand-in. It's launched, so that both see the
+  // call.
+  chosen = search_path.find(run.search_path, tool)
+  real = session.tool_behind(chosen)
   checked_version = version_of(real)
   checked = inspection.inspect(run.inventory, tool, real)
   call = Call {
@@ -128,7 +132,7 @@ fn serve(run: Session, stand_in: StandIn, arguments: [Text]) -> u8 {
   }
 
   call_log.append(any_path(run.log), run.log_heading, :call(call))
-  file = real else return refuse(launch.not_found_code, call)
+  (some(file), some(_)) = (chosen, real) else return refuse(launch.not_found_code, call)
   if not call.is_allowed { return refuse(launch.cannot_run_code, call) }
 
   if origin.depth() > max_depth {
@@ -136,7 +140,7 @@ fn serve(run: Session, stand_in: StandIn, arguments: [Text]) -> u8 {
   }
 
   // The wait for the log may have been long enough for an upgrade to replace the tool.
-  if run.mode == :enforcing and version_of(file) != checked_version {
+  if run.mode == :enforcing and version_of(real) != checked_version {
     return abandon(launch.cannot_run_code, run, call, "it changed just after its check")
   }
 
@@ -148,6 +152,10 @@ fn serve(run: Session, stand_in: StandIn, arguments: [Text]) -> u8 {
   })
 
   abandon(failure.exit_code(), run, call, "{failure.reason}")
+}
+
+spec fn leads_to(file: Str?, tool: Str?) -> Bool {
+  any session.tool_behind(found) returned behind { found == file and behind == tool }
 }
 
 spec fn has_logged_refusal() -> Bool {

@@ -27,7 +27,7 @@ script audit 'rm -rf ok from_run; cp original bin/total
 script job 'echo june | xargs total; basename a/b'
 ./audit > alone 2>&1
 
-# They say the same inside any number of runs, and where a link on the search path leads to a stand-in.
+# They say the same inside one run or two, and where a link on the search path leads to a stand-in.
 mkdir links
 script linked 'ln -sf "$(command -v total)" links; PATH="$PWD/links:$PATH" ./audit'
 for command in ./audit "$PROGRAM run --log middle ./audit" ./linked; do
