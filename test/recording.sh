@@ -70,3 +70,9 @@ script job '/bin/rm -r "$TMPDIR"/*; total'
 expect_exit 0 record ./job
 expect_exit 1 "$PROGRAM" report log
 expect_text out 'or the stand-ins were removed'
+
+# A script that upgrades a tool by way of `command -v` writes to its stand-in.
+script upgrade ''
+script job '/bin/cp -f upgrade "$(command -v total)"; total'
+expect_exit 126 record --enforce -i approved ./job
+expect_exit 1 "$PROGRAM" report log
