@@ -76,3 +76,22 @@ script upgrade ''
 script job '/bin/cp -f upgrade "$(command -v total)"; total'
 expect_exit 126 record --enforce -i approved ./job
 expect_exit 1 "$PROGRAM" report log
+
+# However the stand-ins are changed, even for a while, the run knows that it has a gap.
+for harm in '/bin/rm "$it"' '/bin/rm -r "${it%/*}"' '/bin/chmod -x "$it"' \
+  '/bin/chmod +w "$it"; : > "$it"' '/usr/bin/install upgrade "$it"' \
+  '/bin/ln -sf "$PWD/upgrade" "$it"' '/bin/cp upgrade "${PATH%%:*}"; upgrade' \
+  '/bin/mv "$it" aside; total; /bin/sleep 0.1; /bin/mv aside "$it"'; do
+  script job "it=\$(command -v total); $harm; total; true"
+  for code_and_command in '0 record' '126 record --enforce'; do
+    expect_exit $code_and_command -i approved ./job < /dev/null
+    expect_exit 1 "$PROGRAM" report log
+    expect_text out 'or the stand-ins were removed'
+  done
+done
+
+# A stand-in can't be written to by accident, and just looking at one is no gap.
+script job 'stat -c %a "$(command -v total)"; cksum < "$(command -v total)" > /dev/null'
+expect_exit 0 record ./job
+expect_output 500
+expect_exit 0 "$PROGRAM" report log
