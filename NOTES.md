@@ -32,9 +32,10 @@
   secret. In it, a byte that isn't UTF-8 is written as the code point U+10FE00 plus that byte.
 - If the log is removed, overwritten or replaced by another file during a run, later calls can't be
   recorded and so don't run, and `run` exits with 125. A second start or end in a log is damage.
-- If a call couldn't be recorded, or the stand-ins' folder was removed during the run, the report
-  names that as a gap, without saying which calls. A log that doesn't say is reported as having no
-  such gap. Like a damaged line in the log, it keeps an enforcing run from exiting with 0.
+- If a call couldn't be recorded, or anything in the stand-ins' folder was removed, changed, added
+  or hard-linked during the run, the report names that as a gap, without saying which calls. A log
+  that doesn't say is reported as having no such gap. Like a damaged line in the log, it keeps an
+  enforcing run from exiting with 0.
 - Inside a run, every command of whichtools checks, logs and approves the real tool behind a
   stand-in. A call that an inner run allows goes on to the outer one, which records it too. If the
   outer run refuses it, only the outer run's log and exit code say so.

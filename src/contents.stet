@@ -1,10 +1,23 @@
 // Fingerprints and compares files a piece at a time, since a tool may be hundreds of megabytes.
 import codec
+import file_details
 import io
 import sha256
+import system { FileTime }
+import unix { Metadata }
 
 // A file's SHA-256, in hex.
 pub type Digest = Text
+
+// One state of a file. `changed` is its ctime, which can't be set back as its mtime can.
+pub data Version { device: Int, inode: Int, size: Int, mode: Int, changed: FileTime }
+
+// Returns none if there's no file.
+pub fn version(path: Path) -> Version? {
+  details = try file_details.metadata(path, follow: true)
+  Metadata { device, inode, size, mode, changed, .. } = details
+  Version { device, inode, size, mode, changed }
+}
 
 const piece_bytes = 1 << 16
 

@@ -145,7 +145,7 @@ fn gaps(run: Run) -> List<Text> {
 
   if end.has_lost_records {
     found.push(
-      "! A call couldn't be recorded, or the stand-ins were removed, so calls may be unseen."
+      "! A call couldn't be recorded, or the stand-ins were removed or changed, so calls may be unseen."
     )
   }
 

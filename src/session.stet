@@ -8,6 +8,7 @@ import io
 import json { Json }
 import system { any_path }
 import unix { Process }
+import ./contents
 import ./inventory { Inventory }
 import ./policy { Mode }
 import ./search_path
@@ -86,9 +87,11 @@ pub fn Session.install(self, folder: Path, tools: Set<Text>) -> Text {
 
 fn link_path(entry: Str, tool: Str) -> Path { "{any_path(entry)}/{tool}" }
 
+// The copy is read-only, since a script that wrote to one stand-in would overwrite them all.
 fn copy_this_program(to: Path) {
+  io.remove(to, durable: false)
   io.copy_file(any_path(own_path()), to, durable: false)
-  file_details.chmod(to, 0o700)
+  file_details.chmod(to, 0o500)
 }
 
 fn own_path() -> Text {
@@ -154,5 +157,21 @@ pub fn StandIn.mark_lost_record(self) {
 
 fn StandIn.folder(self) -> Path { any_path(@path.trim_suffix("/{links_name}/{@tool}")) }
 
-// This is also true if the whole folder has been cleared away, and the stand-ins with it.
-pub fn has_lost_records(folder: Path) -> Bool { not io.exists("{folder}/{all_recorded_name}") }
+// The state of the stand-ins and of their folder at one moment.
+pub type Seal { versions: List<contents.Version?> }
+
+pub fn seal(folder: Path) -> Seal {
+  links: Path = "{folder}/{links_name}"
+  var versions = io.list_names(links).map(tool => contents.version("{links}/{tool}"))
+  versions.push(contents.version(links))
+  Seal { versions }
+}
+
+// A script can reach its stand-ins, as by `command -v`. If they aren't just as they were when they
+// were `installed`, or can't be looked at, calls may have passed them by.
+pub fn has_lost_records(folder: Path, installed: Seal) -> Bool {
+  claim if succeeds and not result { seal returned installed and io.exists returned true }
+
+  current = seal(folder) catch _ { return true }
+  current != installed or not io.exists("{folder}/{all_recorded_name}")
+}

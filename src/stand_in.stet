@@ -2,11 +2,11 @@
 // records the call and then becomes the tool. So the tool keeps the process that its caller
 // started, and signals, streams and exit codes need no passing on.
 import codec
-import file_details
 import io
 import system { any_path }
 import unix { Process }
 import ./call_log { Call, LaunchFailure }
+import ./contents
 import ./inspection
 import ./launch { Launch }
 import ./origin
@@ -187,11 +187,7 @@ fn refuse(code: u8, call: Call) -> u8 {
   io.report(code, "whichtools: refused {call.tool}: {system.unquoted_line(call.verdict.label)}")
 }
 
-// This uses the file's ctime, which can't be set back as its time of modification can.
-fn version_of(file: Str?) -> (Int, Int, system.FileTime)? {
-  details = try file_details.metadata(any_path(try file), follow: true)
-  (details.device, details.inode, details.changed)
-}
+fn version_of(file: Str?) -> contents.Version? { contents.version(any_path(try file)) }
 
 fn own_name() -> Text {
   match Process.program_name() {

@@ -10,7 +10,7 @@ import ./origin
 import ./policy { Mode }
 import ./quoting { quote }
 import ./search_path
-import ./session { Session }
+import ./session { Seal, Session }
 import ./supervisor { Outcome }
 
 pub data Request {
@@ -94,7 +94,7 @@ pub fn run(request: Request) -> u8 {
         left_running: end.left_running,
       }
       and after supervisor.wait(_, _, _) returned _ {
-        session.has_lost_records(_) returned end.has_lost_records
+        session.has_lost_records(_, _) returned end.has_lost_records
       }
   }
 
@@ -147,7 +147,7 @@ pub fn run(request: Request) -> u8 {
         io.print_error("whichtools: {quote(tool)} is approved but isn't on the search path")
       }
 
-      script = start_script(start, request.log, folder, tools.present) catch e {
+      (script, seal) = start_script(start, request.log, folder, tools.present) catch e {
         io.remove(request.log)  // Nothing ran, and the log would be in the way of another try.
         fail e
       }
@@ -158,7 +158,7 @@ pub fn run(request: Request) -> u8 {
         ending,
         left_running,
         new_tools: search_path.tool_names(start.search_path).difference(tools.present).keys(),
-        has_lost_records: session.has_lost_records(folder),
+        has_lost_records: session.has_lost_records(folder, seal),
       }
 
       call_log.append(request.log, start.heading(), :end(end))
@@ -234,7 +234,7 @@ fn survey(searched: Str, take listed: Set<Text>, approved: [Text]) -> Tools {
   Tools { present, missing: missing.keys().sorted() }
 }
 
-fn start_script(start: Start, log: Path, folder: Path, tools: Set<Text>) -> exec.Child {
+fn start_script(start: Start, log: Path, folder: Path, tools: Set<Text>) -> (exec.Child, Seal) {
   stand_ins = Session {
     search_path: start.search_path,
     mode: start.mode,
@@ -244,14 +244,18 @@ fn start_script(start: Start, log: Path, folder: Path, tools: Set<Text>) -> exec
     wrapper_pid: Process.pid(),
   }.install(folder, tools)
 
+  seal = session.seal(folder)
+
   // A name with no slash is looked up on the new search path, so `sh` in `sh job` is a call too.
   script = start.command[0]
-  supervisor.start(Launch {
+  child = supervisor.start(Launch {
     path: script,
     name: script,
     arguments: start.command[1..],
     variables: origin.variables(call_log.script_id) + [("PATH", path_for_script(start, stand_ins))],
   })
+
+  (child, seal)
 }
 
 // A tool that's installed during the run has no stand-in. When recording, the script can still
