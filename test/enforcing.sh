@@ -64,6 +64,12 @@ script job 'broken | cat'
 expect_refusal 126 "the script exited with 0, but 1 of its calls didn't run"
 expect_exit 0 record -i approved ./job
 
+# The same goes for a tool that was built for another processor, which bytes 18 and 19 name.
+cp /bin/true bin/broken
+printf '\377\377' | dd of=bin/broken bs=1 seek=18 conv=notrunc 2> /dev/null
+"$PROGRAM" approve -i approved broken
+expect_refusal 126 "the script exited with 0, but 1 of its calls didn't run"
+
 rm approved/copies/*
 script job 'total'
 expect_refusal 126 'its saved copy is missing or damaged'
