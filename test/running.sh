@@ -25,3 +25,21 @@ chmod -x job
 expect_exit 126 record ./job
 expect_exit 127 record ./nothing
 [ ! -e log ] || fail "a run that never began left a log"
+
+# As in a shell, a file that the system won't run only goes to sh if its first line is text.
+script job 'bare'
+while read -r expected contents; do
+  printf "$contents" > bin/bare
+  chmod +x bin/bare
+  for command in bin/bare ./job; do
+    expect_exit "$expected" record "$command"
+  done
+done << 'END'
+0
+7 exit 7
+7 exit 7\n\0payload
+7 #%0200d\nexit 7
+126 \0\nexit 7
+126 exit 7\0\n
+126 \177ELF\2\1\1\0\nexit 7
+END
