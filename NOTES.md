@@ -42,6 +42,8 @@
 - A run and its report use the approvals as they stood when the run began.
 - When enforcing, the stand-ins are the script's whole PATH, so a tool that's installed during the
   run isn't found. When recording, the original PATH follows them, and the report names such a tool.
+- A text file with no #! line is run by /bin/sh, even if bash called it. Any other file that the
+  system won't run doesn't start, and gives 126.
 - A script's name with no slash is a call like any other, so `run sh job` needs `sh` approved.
 - `run` waits for the script's background jobs, even daemons, until `--wait` is up or it's told to
   stop. It never kills them, and the report says how many were left.

@@ -1,6 +1,7 @@
 // Starts programs as a shell would, with all of this process's streams, descriptors and variables.
 import exec
-import system { FsError, any_setting }
+import io
+import system { FsError, any_path, any_setting }
 
 pub data Launch {
   path: Text,
@@ -30,7 +31,7 @@ pub fn start_child(program: Launch) -> exec.Child {
   }
 
   var started = exec.start(program.command(), program.options())
-  if started is :not_runnable {
+  if started is :not_runnable and is_text(program.path) {
     shell = program.through_shell()
     started = exec.start(shell.command(), shell.options())
   }
@@ -50,7 +51,7 @@ pub fn replace(program: Launch) -> CannotRun {
   }
 
   var reason = exec.replace(program.command(), program.options())
-  if reason is :invalid {
+  if reason is :invalid and is_text(program.path) {
     shell = program.through_shell()
     reason = exec.replace(shell.command(), shell.options())
   }
@@ -58,14 +59,15 @@ pub fn replace(program: Launch) -> CannotRun {
   CannotRun { path: program.path, reason }
 }
 
-// The first try has the program's own path and arguments, and a retry has sh run those. A command
-// has no words if the system can't take one of them, and then it never starts.
+// The first try has the program's own path and arguments, and a retry has sh run those, if the
+// file is text. A command has no words if the system can't take one of them, and then never starts.
 spec fn is_command_for(program: Launch, command: Command, is_retry: Bool) -> Bool {
   words = exec.argv_of(command)
   skipped = if is_retry { 2 } else { 0 }
   words.is_empty()
     or (words.size == skipped + 1 + program.arguments.size
-      and (not is_retry or (words[0] == "/bin/sh" and words[1] == "--"))
+      and (not is_retry
+        or (words[0] == "/bin/sh" and words[1] == "--" and is_text(program.path) returned true))
       and words[skipped] == program.path
       and every at, argument in program.arguments { words[skipped + 1 + at] == argument })
 }
@@ -73,6 +75,14 @@ spec fn is_command_for(program: Launch, command: Command, is_retry: Bool) -> Boo
 // The kernel won't run a script that has no #! line, but shells and execvp hand it to sh.
 fn Launch.through_shell(self) -> Launch {
   Launch { ..self, path: "/bin/sh", name: "/bin/sh", arguments: ["--", @path] + @arguments }
+}
+
+// A shell refuses a file that has a zero byte early in its first line, such as a program for
+// another processor, and doesn't run its bytes as commands. Nor can it run one that can't be read.
+fn is_text(path: Str) -> Bool {
+  var start = [u8(0); 128]
+  size = io.open(any_path(path)).read_at(0, edit start) catch _ { return false }
+  not start[..size].cut('\n').0.has(0)
 }
 
 fn Launch.command(self) -> Command { exec.any_program(@path, @arguments) }
