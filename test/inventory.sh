@@ -28,3 +28,15 @@ expect_exit 126 record --enforce -i from_run total
 expect_exit 0 "$PROGRAM" approve-run -i from_run log
 expect_exit 1 "$PROGRAM" check -i from_run
 expect_text out 'total: changed since approval'
+
+# A saved copy lets in just those that its tool does, and never gives them its owner's rights.
+umask 022
+script bin/query 'password=secret'
+digest=$(sha256sum < bin/query | cut -d ' ' -f 1)
+for mode in 0700 0755 0500 0750 4755 2555; do
+  chmod "$mode" bin/query
+  expect_exit 0 "$PROGRAM" approve -i private query
+  saved=$(stat -c %a "private/copies/$digest")
+  [ "$saved" = "${mode#?}" ] || fail "a tool with mode $mode has a copy with mode $saved"
+done
+[ "$(ls -A private/copies)" = "$digest" ] || fail "a draft of the copy was left behind"
