@@ -54,3 +54,5 @@
   varies from run to run.
 - `approve-run` leaves out refused calls, and approves nothing if a tool has changed since the run.
 - Revoking or replacing an approval keeps its saved copy.
+- A saved copy gets its tool's permissions as they were at the latest approval, less the umask, as
+  with `cp`. So a user who can't read the copy can't pass the tool's check.

@@ -21,19 +21,10 @@ pub fn version(path: Path) -> Version? {
 
 const piece_bytes = 1 << 16
 
-// Returns the digest of `file`, and passes each piece that went into it to `visit`.
-pub fn digest_with<E>(file: io.File, visit: fn([u8]) fails E | io.Error) -> Digest {
-  var hash = sha256.Sha256.new()
-  file.read_with(piece => {
-    hash.add(piece)
-    visit(piece)
-  })
-
-  codec.hex(hash.digest())
-}
-
 pub fn digest(file: io.File) -> Digest {
-  digest_with(file, _ => {})
+  var hash = sha256.Sha256.new()
+  file.read_with(piece => hash.add(piece))
+  codec.hex(hash.digest())
 }
 
 pub fn are_equal(first: io.File, second: io.File) -> Bool {

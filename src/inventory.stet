@@ -1,5 +1,6 @@
 // The approved inventory is a folder. Its approvals.json lists the tools, and copies/ has a saved
 // copy of each under its digest. Copies are never removed, so old logs can still be traced to them.
+import codec
 import io
 import json { Json }
 import system { any_path }
@@ -28,14 +29,21 @@ pub fn load(folder: Path) -> Inventory {
 
 pub fn Inventory.path_of_copy(self, digest: Digest) -> Path { copy_path(any_path(@folder), digest) }
 
-// Saves a copy of the tool at `path`, and returns an approval of it to pass to `add`.
+// Saves a copy of the tool at `path`, and returns an approval of it to pass to `add`. A tool may
+// hold a secret, so the copy gets its permissions.
 pub fn save_copy(folder: Path, path: Str) -> Approval {
   tool = io.open(any_path(path))
   digest = contents.digest(tool)
   io.make_folders("{folder}/copies")
-  io.save_with(copy_path(folder, digest), write => {
-    if contents.digest_with(tool, write) != digest { fail tool.error(:changed) }
-  })
+  draft: Path = "{folder}/copies/draft-{codec.hex(Random.bytes(12))}"
+  {
+    io.copy_file(any_path(path), draft)
+    if contents.digest(io.open(draft)) != digest { fail tool.error(:changed) }
+    io.rename(draft, copy_path(folder, digest))
+  } catch e {
+    io.remove(draft)
+    fail e
+  }
 
   Approval { path, sha256: digest, approved_at: Clock.now() }
 }
