@@ -89,3 +89,20 @@ test "a second start or end is damage, and doesn't take the first one's place" {
   io.save("log", line_of(:start(samples.start())) + line_of(:end(end)) + line_of(extra))
   expect read("log") == Run { start: samples.start(), end, damaged_lines: [3] }
 }
+
+test "a long wait for the log prints nothing, since the stream is the tool's" {
+  create("log", samples.start())
+  delay = each(11s, 10m)
+  _ = tasks.map([true, false], is_holder => {
+    if is_holder {
+      _turn = io.open_appender("log")
+      _ = tasks.sleep(delay)
+    } else {
+      _ = tasks.sleep(1ms)
+      append("log", own_heading(), :call(samples.call("sort")))
+    }
+  })
+
+  expect read("log").calls == [samples.call("sort")]
+  expect Log.line never called
+}
