@@ -106,6 +106,10 @@ pub fn create(path: Path, start: Start) {
   io.save_new_private(path, line_of(:start(start)))
 }
 
+// A year is as good as forever. A wait with no end is announced on standard error, which for a
+// stand-in is its tool's.
+const longest_wait = 24h * 365
+
 // Writers take turns under a lock, and the record is on the disk when this returns. If one is
 // killed partway, the next starts on a new line.
 //
@@ -137,7 +141,7 @@ pub fn append(path: Path, heading: Str, record: Record) {
 
   line = line_of(record)
   if not io.exists(path) { fail io.error(path, :missing) }
-  var log = io.open_appender(path)
+  var log = io.open_appender(path, wait: longest_wait)
 
   // If the log was removed during the wait for the lock, an empty one has just been made.
   if log.size == 0 { fail io.error(path, :changed) }
