@@ -50,6 +50,17 @@ if python3 -m venv --without-pip venv 2> /dev/null; then
   expect_transparent python3 'python3 -c "import sys; print(sys.prefix)"'
 fi
 
+# A tool that finds its files by argv[0], as GCC does, finds itself however the script reaches it.
+# This one is a shell, which prints where its argv[0] leads.
+cp /bin/sh bin/gcc
+export WHERE='readlink -f "$(command -v "$0")"'
+for call in gcc '"$it"' '"${it%/*}/./gcc"' ./compiler 'PATH=$PWD:$PATH compiler' \
+  'cd "${it%/*}"; ./gcc'; do
+  expect_transparent gcc "it=\$(command -v gcc); ln -sf \"\$it\" compiler
+    ($call -c \"\$WHERE\"); rm compiler"
+done
+expect_transparent gcc 'exec -a worker gcc -c "echo \$0"'
+
 # A call that can't be recorded doesn't run.
 script job 'mv log moved; /bin/mkdir log; touch ran; echo $?'
 expect_exit 125 record ./job
