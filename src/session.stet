@@ -129,9 +129,9 @@ pub fn tool_behind(found: Text?) -> Text? {
   file
 }
 
-// A tool can be runnable and yet have no real path, as when a folder above the working one is
-// private.
-fn stand_in_of(file: Str) -> StandIn? {
+// Returns the stand-in that `file` is or links to. A file can be runnable and yet have no real
+// path, as when a folder above the working one is private.
+pub fn stand_in_of(file: Str) -> StandIn? {
   path: Text = io.real_path(any_path(file)) catch _ { file }
   stand_in_at(path)
 }

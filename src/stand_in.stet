@@ -199,11 +199,16 @@ fn own_name() -> Text {
 // The tool gets its caller's argv[0], unless that would lead it back to the stand-in.
 fn name_for_tool(stand_in: StandIn, real_path: Str, given_name: Str) -> Text {
   if given_name == stand_in.path
-      or (given_name == stand_in.tool and looks_itself_up(stand_in.tool)) {
+      or (looks_itself_up(stand_in.tool) and is_name_of(stand_in, given_name)) {
     real_path
   } else {
     given_name
   }
+}
+
+fn is_name_of(stand_in: StandIn, name: Str) -> Bool {
+  file: Text? = if name.has('/') { name } else { search_path.find(search_path.current(), name) }
+  name == stand_in.tool or (file is some(found) and session.stand_in_of(found) == stand_in)
 }
 
 // These find their own files by looking for argv[0] on the search path. If they found a stand-in,

@@ -37,6 +37,17 @@ script "bin/$(printf 'odd \377')" 'echo odd'
 expect_transparent show '"$(printf "odd \377")"; show'
 [ "$(grep -c '"record":"call"' log)" = 2 ] || fail "the oddly named tool wasn't recorded"
 
+# A tool that finds its files by argv[0], as GCC does, finds itself however the script reaches it.
+# This one is a shell, which prints where its argv[0] leads.
+cp /bin/sh bin/gcc
+export WHERE='readlink -f "$(command -v "$0")"'
+for call in gcc '"$it"' '"${it%/*}/./gcc"' ./compiler 'PATH=$PWD:$PATH compiler' \
+  'cd "${it%/*}"; ./gcc'; do
+  expect_transparent gcc "it=\$(command -v gcc); ln -sf \"\$it\" compiler
+    ($call -c \"\$WHERE\"); rm compiler"
+done
+expect_transparent gcc 'exec -a worker gcc -c "echo \$0"'
+
 # The choice is made at each call, and passes over what can't be run.
 mkdir -p first/show second elsewhere
 touch second/show
@@ -49,17 +60,6 @@ if python3 -m venv --without-pip venv 2> /dev/null; then
   PATH="$PWD/venv/bin:$PATH"
   expect_transparent python3 'python3 -c "import sys; print(sys.prefix)"'
 fi
-
-# A tool that finds its files by argv[0], as GCC does, finds itself however the script reaches it.
-# This one is a shell, which prints where its argv[0] leads.
-cp /bin/sh bin/gcc
-export WHERE='readlink -f "$(command -v "$0")"'
-for call in gcc '"$it"' '"${it%/*}/./gcc"' ./compiler 'PATH=$PWD:$PATH compiler' \
-  'cd "${it%/*}"; ./gcc'; do
-  expect_transparent gcc "it=\$(command -v gcc); ln -sf \"\$it\" compiler
-    ($call -c \"\$WHERE\"); rm compiler"
-done
-expect_transparent gcc 'exec -a worker gcc -c "echo \$0"'
 
 # A call that can't be recorded doesn't run.
 script job 'mv log moved; /bin/mkdir log; touch ran; echo $?'
