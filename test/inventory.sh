@@ -40,3 +40,5 @@ for mode in 0700 0755 0500 0750 4755 2555; do
   [ "$saved" = "${mode#?}" ] || fail "a tool with mode $mode has a copy with mode $saved"
 done
 [ "$(ls -A private/copies)" = "$digest" ] || fail "a draft of the copy was left behind"
+
+expect_exit 2 sh -c '"$PROGRAM" check -i private > /dev/full'
