@@ -1,4 +1,5 @@
 // The `approve`, `approve-run` and `check` commands.
+import io
 import ./call_log
 import ./inspection
 import ./quoting { quote }
@@ -76,7 +77,7 @@ pub fn check(folder: Path) -> Bool {
   for name in approved.approvals.keys().sorted() {
     path = find_tool(name)
     verdict = inspection.inspect(approved, name, path).verdict
-    Console.print("{quote(name)}: {verdict.label}")
+    io.write_stdout("{quote(name)}: {verdict.label}\n")
     if verdict != :approved { all_match = false }
   }
 
