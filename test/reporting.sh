@@ -33,3 +33,17 @@ expect_text report 'Calls by absolute path'
 expect_exit 0 record -i approved inner
 expect_exit 0 "$PROGRAM" report log
 expect_exit 2 "$PROGRAM" report job
+
+# These calls leave no trace, so every report has to say that it can't see their kind.
+expect_blind_spot() {
+  script job "$2"
+  expect_exit 0 record ./job
+  expect_output Linux
+  expect_exit 0 "$PROGRAM" report log
+  tr -s ' \n' ' ' < out > report
+  expect_text report "$1"
+}
+
+expect_blind_spot 'clears PATH' 'env -i uname'
+expect_blind_spot 'command -p' 'command -p uname'
+expect_blind_spot 'installed and removed' 'cp /bin/uname bin/brief; brief; rm bin/brief'
