@@ -41,7 +41,8 @@
   outer run refuses it, only the outer run's log and exit code say so.
 - A run and its report use the approvals as they stood when the run began.
 - When enforcing, the stand-ins are the script's whole PATH, so a tool that's installed during the
-  run isn't found. When recording, the original PATH follows them, and the report names such a tool.
+  run isn't found. When recording, the original PATH follows them, and the report names such a tool
+  if it's still there at the end.
 - A text file with no #! line is run by /bin/sh, even if bash called it. Any other file that the
   system won't run doesn't start, and gives 126.
 - A script's name with no slash is a call like any other, so `run sh job` needs `sh` approved.
