@@ -60,10 +60,9 @@ pub type Ending = exited(code: u8) | killed(signal: u8)
 pub data End {
   at: Moment,
   ending: Ending,
-  left_running: Size,     // background jobs that outlived the stand-ins
-  new_tools: List<Text>,  // those that appeared during the run, and so had no stand-in
-  // a stand-in couldn't write to the log, or was removed or changed
-  has_lost_records: Bool = false,
+  left_running: Size,              // background jobs that outlived the stand-ins
+  new_tools: List<Text>,           // those that appeared during the run, and so had no stand-in
+  has_lost_records: Bool = false,  // a stand-in couldn't record a call, or was removed or changed
 }
 
 // A log that has been read. `end` is none if the run is still going, or was killed.

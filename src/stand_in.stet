@@ -113,8 +113,7 @@ fn serve(run: Session, stand_in: StandIn, arguments: [Text]) -> u8 {
 
   tool = stand_in.tool
 
-  // Inside another run, the choice is that run's stand-in. It's launched, so that both see the
-  // call.
+  // Inside another run, the choice is that run's stand-in. Launching it lets both see the call.
   chosen = search_path.find(run.search_path, tool)
   real = session.tool_behind(chosen)
   checked_version = version_of(real)
