@@ -5,6 +5,26 @@
   because the script does a cd and PATH has a relative folder? Its stand-in stays, so `command -v`
   still succeeds, though a call is recorded and refused with 127. Without the stand-in, that call
   would leave no trace, and the run would pass.
+- Rule 3 has a race: a tool that's replaced between its last check and the exec runs, and is logged
+  as approved. With a swap every 3 ms, 96 of 1,000 calls did. Is that acceptable? Running the saved
+  copy would close it, but would break rule 1, set-id tools and those that find files beside them.
+- Should an enforcing run exit with 126 if it leaves background jobs, as after `--wait`? It exits
+  with 0, though their later calls fail. Its report does name the gap.
+- Should a PATH entry that begins with `~` be refused? It's taken literally, as by dash and xargs.
+  Bash expands it, so a bash script can silently get a different tool than it would have (rule 1).
+  Likewise, a helper with no #! line is run by /bin/sh, where bash would have run it itself.
+- Is a search path enough? An enforcing run still passes, with a clean report, after an unapproved
+  tool runs by `env -i` or `command -p`, after a call of an unknown name, and after a stand-in dies
+  before its record, as under `timeout` or `ulimit -v 50000`. Seeing those takes tracing the script.
+- Must a wrapper work if it runs the next tool of its own name, as ccache does? It fails with 126.
+  Resuming the search after the wrapper would mend that, but break a tool that calls itself.
+- Must `command -v` give a tool's real place? It gives the stand-in's, so a script can't copy the
+  tool, find files beside it, or work in its folder with `.` on PATH. If a script replaces that file,
+  or root writes to it, what's put there runs unchecked, and the run only fails afterwards.
+- Should the log have a tool's absolute path? It has the one from PATH, so if that's relative and
+  the script did a cd, `approve-run` fails unless it's run from that folder.
+- Should `approve-run` refuse a log that's cut off or damaged? It approves the calls that it can
+  read, and gives no warning.
 
 ## Rules that must always hold
 1. An allowed call reaches the tool that my own search path would have chosen.
@@ -49,11 +69,14 @@
 - `run` waits for the script's background jobs, even daemons, until `--wait` is up or it's told to
   stop. It never kills them, and the report says how many were left.
 - `run` passes SIGTERM, SIGHUP, SIGUSR1 and SIGUSR2 on to the script. It leaves SIGINT and SIGQUIT
-  for the terminal to deliver.
+  for the terminal to deliver. If `run` is killed outright, so is the script, and the stand-ins stay.
+- Ignored signals stay ignored, except for SIGCHLD and SIGXFSZ, and for the script SIGPIPE too. The
+  script starts with no signal blocked.
 - The script and its tools get two more variables, WHICHTOOLS_CALLER and WHICHTOOLS_DEPTH.
 - Calls with the same caller are listed in the order that they were recorded, which in a pipeline
   varies from run to run.
 - `approve-run` leaves out refused calls, and approves nothing if a tool has changed since the run.
 - Revoking or replacing an approval keeps its saved copy.
 - A saved copy gets its tool's permissions as they were at the latest approval, less the umask, as
-  with `cp`. So a user who can't read the copy can't pass the tool's check.
+  with `cp`. So a user who can't read the copy can't pass the tool's check. A killed `approve` may
+  leave a draft in copies/, which nothing reads.

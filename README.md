@@ -48,21 +48,27 @@ approval, even if the tool is later restored or revoked.
 on PATH, and puts that folder on the script's PATH. When a link is called, it finds the real tool
 on the original PATH, compares it byte for byte with its saved copy, adds a line of JSON to the
 log, and becomes the tool by exec. That adds about 2 ms to a call of a small tool, and a second for
-each gigabyte of a large one. Each record is synced, so a slow disk adds more.
+each gigabyte of a large one. Each record is synced, so a slow disk adds more. Calls wait their turn
+for the log, which is slow for a crowd: 300 at once take 0.3 s in all, and 2,000 take about 20 s.
 
 **It isn't a sandbox.** A call by absolute path never meets a stand-in, so it's neither seen nor
 refused, and the report names the other such cases. The script runs as you, so a hostile one could
-edit the log or the inventory. Only a tool's own file is checked, and not the libraries that it
-loads. A file that's swapped in the instant before the exec goes unnoticed.
+edit the log, the inventory or the stand-ins. Only a tool's own file is checked, and not the
+libraries that it loads. A file that's swapped in the instant before the exec goes unnoticed.
 
 **A call of a name that's neither approved nor on the search path leaves no trace.** It has no
 stand-in, so it isn't logged or reported, and a script that ignores its failure still passes. Nor
-does a stand-in that's killed before it begins its record, though its tool hasn't run either.
+does a stand-in that's killed or runs out of memory before it begins its record, though its tool
+hasn't run either.
 
 ## What's proved, and what's tested
 
 The proofs are about what whichtools asks of the system, and what it does with the answers. Each
 covers one process, so whatever passes from one process to another is only tested.
+
+If a script calls whichtools itself, the search finds the outer run's stand-in. That is then what's
+launched, while the tool behind it is what's checked and logged. Telling a stand-in from a tool, and
+finding the tool behind one, are only tested.
 
 **Settings**
 - Proved: The log's first line and the settings saved for the stand-ins have the mode and inventory
@@ -76,8 +82,9 @@ covers one process, so whatever passes from one process to another is only teste
 - Proved: A stand-in only launches the file from the first entry of the original PATH that has a
   regular, executable file of that name. It passes the arguments that it got, byte for byte, and
   only hands them to `sh` on a second try.
-- Only tested: that a real shell chooses the same file, and that argv[0], streams, variables and
-  signals arrive intact. Scripts compare real runs with and without the stand-ins.
+- Only tested: that a real shell chooses the same file, that only text goes to `sh`, and that
+  argv[0], streams, variables and signals arrive intact, apart from the exceptions in NOTES.md.
+  Scripts compare real runs with and without the stand-ins.
 
 **Enforcing**
 - Proved: A tool is only launched if its digest is approved under its name, and that same file was
@@ -91,20 +98,22 @@ covers one process, so whatever passes from one process to another is only teste
 - Proved: Before a tool is launched, its call has exactly one record, added to the run's log as a
   line of its own and synced. In either mode, the record has the path that was found and the digest
   and verdict of its check. If the tool doesn't start, the log says so, or else the stand-in tries
-  to mark the run as having lost a record. A record reads back as it was written.
+  to mark the run as having lost a record. A record reads back as it was written. It's only added to
+  a file that begins as the run's own log did.
 - Only tested: the lock that keeps simultaneous calls apart, with 300 real processes and in
-  simulations with a failing disk. That the log is private, and that the mark reaches the report.
+  simulations with a failing disk. That the log is private, that two runs' logs begin differently,
+  and that the mark reaches the report.
 
 **Stand-ins**
 - Proved: An approved tool gets a link if the search found it, and is otherwise logged as missing.
   Any other name only gets one if it can be run from a folder of PATH, and always does if that
   folder's listing showed it.
-- Only tested: listing a folder, and that the links work.
+- Only tested: listing a folder, that the links work, and noticing that they changed during the run.
 
 **Exit code of `run`**
 - Proved: Unless whichtools itself fails, it's the script's own, except that an enforcing run may
-  give 126 for 0. An enforcing run only gives 0 if no approved tool was missing, and its log has no
-  refusal, launch failure, damaged line or lost record.
+  give 126 for 0. An enforcing run only gives 0 if no approved tool was missing, and its own log
+  has no refusal, launch failure, damaged line or lost record.
 - Only tested: learning how the script ended, the wait for background jobs, and the codes for
   whichtools' own failures.
 
@@ -120,5 +129,5 @@ covers one process, so whatever passes from one process to another is only teste
 **Approving**
 - Proved: `approve-run` hands the inventory just the tools whose calls were allowed, each with the
   digest that was logged, or else hands it none.
-- Only tested: saving approvals and copies, `approve`, `revoke` and `check`. That approvals survive
-  a kill, a power cut and another change at the same time.
+- Only tested: saving approvals and copies, a copy's permissions, `approve`, `revoke` and `check`.
+  That approvals survive a kill, a power cut and another change at the same time.
